@@ -1,0 +1,34 @@
+// Puts each frame together. All that lives on the GPU is kept here, so that it can be made again if
+// the browser takes the GPU away.
+import browser
+import gpu
+import graphics as g
+import shading { Vec2, black, smoothstep }
+import ../history/land { extent }
+import ../world { World }
+import ./scene { Scene }
+import ./thunder
+import ./view { View }
+import ./years { YearMap, rings_of }
+
+pub type Painter { scene: Scene }
+
+pub fn Painter.new(world: World) -> Painter { Painter { scene: Scene(world.land) } }
+
+pub fn Painter.paint(edit self, canvas: HTMLCanvasElement, view: View, world: World) {
+  var frame = g.Frame.new(canvas)
+  years = YearMap.of_present(edit frame, world.storm)
+  present = @scene.paint(edit frame, view, years)
+  rings = gpu.Buffer.of(rings_of(world.storm))
+  frame.render_to_screen(black, (edit pass) => pass.fill(pixel => {
+    at = view.point_at(pixel.uv)
+    color = present.sample(pixel.uv).rgb() + thunder.light_at(rings.items(), view, at)
+    color * vignette(pixel.uv, at)
+  }))
+}
+
+// The picture dims toward its corners, and is dark beyond the ends of the valley.
+fn vignette(uv: Vec2, at: Vec2) -> F32 {
+  beyond = max(-at.x, at.x - extent.x)
+  (1 - (uv - 0.5).length_squared() * 0.9) * smoothstep(30, 0, beyond)
+}

@@ -1,0 +1,76 @@
+// A map of what year it is at each place. Everything is drawn as it stood in the year that this map
+// gives, so the present and a flash differ only in their maps.
+import gpu
+import graphics as g
+import shading { Vec2, exp, floor, fract, rgba, smoothstep, transparent }
+import ../history/calendar { era_years, year_of }
+import ../history/land { extent, point_of }
+import ../rules/places
+import ../rules/storm { Storm }
+
+pub const paces_per_second: F32 = 1000 / F32(places.ms_per_pace)
+
+// Behind a ring, the fifty years play out over this many paces.
+pub const wake: F32 = 120
+
+// The map has one texel for each square of this many paces.
+const texel = 4
+
+// A ring of thunder. An echo is the part of one that newer thunder has been through already.
+pub data Ring { center: Vec2, radius: F32 }
+
+// The rings that are in the valley, newest first.
+pub fn rings_of(storm: Storm) -> List<Ring> {
+  storm.strikes.reversed().map(strike => Ring {
+    center: point_of(strike.place),
+    radius: F32(storm.now - strike.time) / F32(places.ms_per_pace),
+  })
+}
+
+// How many paces the ring has gone past a point.
+pub fn Ring.past(self, at: Vec2) -> F32 { @radius - (at - @center).length() }
+
+// What the thunder has done to a place. `eras` counts from the settled era, and `tremor` swings
+// between -1 and 1 just behind a ring.
+pub data Passage { eras: F32 = 0, tremor: F32 = 0 }
+
+// This is Storm.era_at, smoothed over each ring's wake.
+fn passage_at(rings: [Ring], at: Vec2) -> Passage {
+  var passage = Passage {}
+  var farthest: F32 = 0
+  for ring in rings {
+    past = ring.past(at)
+    if past > farthest { passage.tremor += (past * 0.11).sin() * exp(-past / 45) }
+
+    // An era arrives with its own ring or any newer one. The change begins a little way behind the
+    // ring, so that blending texels can't carry it ahead.
+    farthest = max(farthest, past)
+    passage.eras += smoothstep(texel * 1.5, wake, farthest)
+  }
+
+  passage
+}
+
+pub type YearMap { texture: g.Texture, base_year: F32 }
+
+pub fn YearMap.of_present(edit frame: g.Frame, storm: Storm) -> YearMap {
+  rings = gpu.Buffer.of(rings_of(storm))
+  (width, height) = (places.valley_length / texel, places.valley_breadth / texel)
+  texture = frame.render_to_texture(width, height, transparent, (edit pass) => {
+    pass.fill_with_alpha(:replace, pixel => {
+      passage = passage_at(rings.items(), pixel.uv * extent)
+
+      // One channel has too few digits for the whole eras and the fraction together.
+      rgba(floor(passage.eras), fract(passage.eras), passage.tremor, 0)
+    })
+  })
+
+  YearMap { texture, base_year: F32(year_of(storm.settled_era)) }
+}
+
+pub fn YearMap.year(self, at: Vec2) -> F32 {
+  found = @texture.sample(at / extent)
+  @base_year + (found.r + found.g) * era_years
+}
+
+pub fn YearMap.tremor(self, at: Vec2) -> F32 { @texture.sample(at / extent).b }
