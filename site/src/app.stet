@@ -39,7 +39,7 @@ view Page(seed: u32? = none) at "/" {
   task play {
     run while @has_gpu == true and @screen is some(canvas)
 
-    var painter = Painter(@world)
+    var painter = Painter(@world, @sheet)
     var last_frame = (await Window.next_frame()).to_int_clamped()
     loop {
       now = (await Window.next_frame()).to_int_clamped()

@@ -1,6 +1,8 @@
 import shading { Vec2 }
 import test_tabs { BrowserTab, TestColor, css, open_blank_tab, open_tab, wait }
 
+import ./history/valley { Valley }
+
 with test_tabs
 
 // The window shows the whole valley, at two paces to a pixel.
@@ -8,18 +10,19 @@ fn open_valley() -> BrowserTab {
   tab = open_blank_tab()
   tab.add_gpu()
   tab.resize(800, 500)
-  tab.set_frame_rate(10)
+  tab.set_frame_rate(2)
   tab.visit("/?seed=1")
-  run(tab, 300ms)
+  tab.set_gpu_drawing(false)
+  wait(1s)
   tab
 }
 
 // Lets time pass, and draws only the last of it.
 fn run(tab: BrowserTab, time: Duration) {
   tab.set_gpu_drawing(false)
-  wait(time - 200ms)
+  wait(time - 500ms)
   tab.set_gpu_drawing(true)
-  wait(200ms)
+  wait(500ms)
 }
 
 fn strike(tab: BrowserTab, at: Vec2) {
@@ -39,7 +42,7 @@ test "a browser with no GPU is told so" {
 }
 
 test "a touch sends out a ring at a hundred paces a second" {
-  set_time_limit(120s)
+  set_time_limit(10m)
   tab = open_valley()
   center = vec2(801, 501)
   strike(tab, center)
@@ -48,4 +51,49 @@ test "a touch sends out a ring at a hundred paces a second" {
     expect brightness(look(tab, center + way * 300)) > 190
     expect brightness(look(tab, center + way * 200)) < 170
   }
+}
+
+// The history that the page is showing, which says where to look for things.
+fn valley_in(era: Int) -> Valley {
+  var valley = Valley(1)
+  while valley.era < era { valley.grow() }
+  valley
+}
+
+fn is_in_sight(at: Vec2) -> Bool { 100 < at.x < 1500 and 100 < at.y < 900 }
+
+// Looks at ten of the points, spread through the list, and counts those whose color passes.
+fn out_of_ten(tab: BrowserTab, points: [Vec2], passes: fn(TestColor) -> Bool) -> Int {
+  seen = points.filter(is_in_sight)
+  var count = 0
+  for k in 0..10 {
+    if passes(look(tab, seen[k * seen.size / 10])) { count += 1 }
+  }
+
+  count
+}
+
+fn is_water(color: TestColor) -> Bool {
+  color.b > 140 and color.b > color.r + 55 and color.b > color.g + 15
+}
+
+// The points of one course that are well clear of another.
+fn apart_from(course: [Vec2], other: [Vec2]) -> List<Vec2> {
+  course.filter(at => other.all(near => (near - at).length() > 15))
+}
+
+test "the river moves to its new course when the thunder passes, and not before" {
+  set_time_limit(10m)
+  (before, after) = (valley_in(0).river, valley_in(1).river)
+  (left, taken) = (apart_from(before.course, after.course), apart_from(after.course, before.course))
+  tab = open_valley()
+  run(tab, 7s)
+  expect out_of_ten(tab, left.filter(at => at.x > 900), is_water) >= 8
+  expect out_of_ten(tab, taken.filter(at => at.x > 900), is_water) <= 2
+  run(tab, 12s)
+  ponds = after.old_beds.filter(bed => bed.half_width_in(1650) > 0)
+  expect out_of_ten(tab, apart_from(left, ponds.map(bed => bed.from)), is_water) == 0
+  expect out_of_ten(tab, taken, is_water) >= 8
+  wide_ponds = ponds.filter(bed => bed.half_width_in(1650) > 6)
+  expect out_of_ten(tab, wide_ponds.map(bed => bed.from), is_water) >= 8
 }

@@ -1,5 +1,5 @@
 // The world: a storm over a valley, and the bolts that the viewer and the storm itself call down.
-import ./history/land { Land }
+import ./history/valley { Valley }
 import ./rules/places { Place, hill }
 import ./rules/storm { Storm }
 
@@ -13,12 +13,12 @@ const most_called = 6
 
 pub type World {
   pub readonly storm: Storm = Storm(),
-  pub readonly land: Land,
+  pub readonly valley: Valley,
   called: List<Place> = [],
   next_bolt: Int = first_bolt_ms,
 }
 
-pub fn World.new(seed: u32) -> World { World { land: Land(seed) } }
+pub fn World.new(seed: u32) -> World { World { valley: Valley(seed) } }
 
 pub fn World.call_bolt(edit self, place: Place) {
   if @called.size < most_called { @called.push(place) }
@@ -31,5 +31,7 @@ pub fn World.step(edit self, ms: Size) {
   if @called.first() is some(place) and @storm.strike(place) {
     _ = @called.remove(0)
     @next_bolt = @storm.now + patience_ms
+    @valley.forget_before(@storm.settled_era)
+    @valley.grow()
   }
 }

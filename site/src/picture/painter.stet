@@ -6,19 +6,29 @@ import graphics as g
 import shading { Vec2, black, smoothstep }
 import ../history/land { extent }
 import ../world { World }
+import ./ground
 import ./scene { Scene }
 import ./thunder
 import ./view { View }
 import ./years { YearMap, rings_of }
 
-pub type Painter { scene: Scene }
+pub type Painter { relief: g.Texture, scene: Scene }
 
-pub fn Painter.new(world: World) -> Painter { Painter { scene: Scene(world.land) } }
+pub fn Painter.new(world: World, view: View) -> Painter {
+  relief = ground.relief_of(world.valley.land)
+  Painter { relief, scene: Scene(world.valley, relief, view) }
+}
 
 pub fn Painter.paint(edit self, canvas: HTMLCanvasElement, view: View, world: World) {
+  if @scene.era != world.valley.era or @scene.view != view {
+    @scene = Scene(world.valley, @relief, view)
+  }
+
+  // The clock starts over each hour, before an F32 runs out of digits for it.
+  time = F32(world.storm.now % 3_600_000) / 1000
   var frame = g.Frame.new(canvas)
   years = YearMap.of_present(edit frame, world.storm)
-  present = @scene.paint(edit frame, view, years)
+  present = @scene.paint(edit frame, years, time)
   rings = gpu.Buffer.of(rings_of(world.storm))
   frame.render_to_screen(black, (edit pass) => pass.fill(pixel => {
     at = view.point_at(pixel.uv)

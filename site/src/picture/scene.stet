@@ -1,22 +1,55 @@
 // Paints the valley, with each place as it is in the year that a YearMap gives it.
+import gpu
 import graphics as g
 import shading { transparent }
 import ../history/land { Land }
+import ../history/river { OldBed, Reach }
+import ../history/valley { Valley }
 import ./ground
 import ./view { View }
+import ./water
 import ./years { YearMap }
 
-// The valley's history, as the GPU has it.
-pub type Scene { land: Land, relief: g.Texture }
+// The valley's history up to `era`, as the GPU has it for one view.
+pub type Scene {
+  pub readonly era: Int,
+  pub readonly view: View,
+  land: Land,
+  relief: g.Texture,
+  reaches: gpu.Buffer<Reach>,
+  old_beds: gpu.Buffer<OldBed>,
+}
 
-pub fn Scene.new(land: Land) -> Scene { Scene { land, relief: ground.relief_of(land) } }
+pub fn Scene.new(valley: Valley, relief: g.Texture, view: View) -> Scene {
+  Scene {
+    era: valley.era,
+    view,
+    land: valley.land,
+    relief,
+    reaches: gpu.Buffer.of(valley.river.reaches),
+    old_beds: gpu.Buffer.of(valley.river.old_beds),
+  }
+}
 
-pub fn Scene.paint(self, edit frame: g.Frame, view: View, years: YearMap) -> g.Texture {
+// `time` is in seconds, and only stirs things: it ages nothing.
+pub fn Scene.paint(self, edit frame: g.Frame, years: YearMap, time: F32) -> g.Texture {
+  survey = frame.render_to_texture(frame.width, frame.height, transparent, (edit pass) => {
+    pass.camera = @view.camera
+    water.survey_old_beds(edit pass, @old_beds, @view, years)
+    water.survey_river(edit pass, @reaches, @view, years)
+  })
+
   frame.render_to_texture(frame.width, frame.height, transparent, (edit pass) => {
-    pass.camera = view.camera
-    pass.fill(pixel => {
-      at = view.point_at(pixel.uv)
-      ground.color_at(@land, @relief, view, at, years.year(at))
-    })
+    pass.camera = @view.camera
+    @paint_ground(edit pass, survey, years, time)
+  })
+}
+
+fn Scene.paint_ground(self, edit pass: g.RenderPass, survey: g.Texture, years: YearMap, time: F32) {
+  pass.fill(pixel => {
+    at = @view.point_at(pixel.uv)
+    (year, surveyed) = (years.year(at), survey.load(pixel.column(), pixel.row()))
+    bare = ground.color_at(@land, @relief, @view, at, year)
+    water.over(bare, surveyed, @view, at, @land.cold(year), time)
   })
 }

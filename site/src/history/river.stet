@@ -1,0 +1,155 @@
+// The river. Each bend wears away its outer bank, so bends grow into loops. When the neck of a loop
+// closes, the river takes the short way, and the loop is left as a pond that slowly silts up.
+import shading { Vec2, abs, noise, saturate, sign, smoothstep, sqrt, tanh, vec2 }
+import ./calendar { era_years }
+import ./land { Land, extent, floor_y }
+
+pub const half_width: F32 = 9
+pub const step_years = 10
+
+// An old bed can be made out for this many years.
+pub const scar_years: F32 = 520
+
+const spacing: F32 = 8
+const overhang: F32 = 260
+
+// The river moves at most this many paces in a step.
+const fastest_drift: F32 = 7
+
+// A short piece of the river, which drifts during the step that follows `year`.
+pub data Reach { from: Vec2, to: Vec2, from_drift: Vec2, to_drift: Vec2, year: F32 }
+
+// A short piece of a course that the river left in `year`. It holds water for `wet_years` more.
+pub data OldBed { from: Vec2, to: Vec2, year: F32, wet_years: F32 = 0 }
+
+pub fn OldBed.half_width_in(self, year: F32) -> F32 {
+  if year <= @year or @wet_years <= 0 { return 0 }
+  half_width * sqrt(saturate(1 - (year - @year) / @wet_years))
+}
+
+// `course` is where the river runs in the latest year, from its source down.
+pub type River {
+  pub readonly course: List<Vec2>,
+  pub readonly reaches: List<Reach> = [],
+  pub readonly old_beds: List<OldBed> = [],
+}
+
+pub fn River.new(land: Land) -> River {
+  count = ((extent.x + 2 * overhang) / spacing).to_int_clamped(2, 1000)
+  course = List.filled_by(count, k => {
+    x = F32(k) * spacing - overhang
+    vec2(x, floor_y(x) + (noise(land.origin + vec2(x / 70, 0)) - 0.5) * 120)
+  })
+
+  River { course }
+}
+
+// Runs for the era that follows `year`.
+pub fn River.flow(edit self, land: Land, year: F32) {
+  for k in 1..@course.size {
+    @old_beds.push(OldBed { from: @course[k - 1], to: @course[k], year })
+  }
+
+  for elapsed in 0..era_years by step_years {
+    @cut_off_loops(year + F32(elapsed))
+    @course = evenly_spaced(@course)
+    @wander(land, year + F32(elapsed))
+  }
+}
+
+pub fn River.forget_before(edit self, year: F32) {
+  @reaches.retain(reach => reach.year + step_years >= year)
+  @old_beds.retain(bed => bed.year + scar_years >= year)
+}
+
+fn River.wander(edit self, land: Land, year: F32) {
+  drifts = drifts_of(@course, land, year)
+  for k in 1..@course.size {
+    (from, to) = (@course[k - 1], @course[k])
+    @reaches.push(Reach { from, to, from_drift: drifts[k - 1], to_drift: drifts[k], year })
+  }
+
+  for k, drift in drifts { @course[k] += drift }
+}
+
+// This is Howard and Knutson's model, in which a bank is worn by the bends just upstream of it.
+fn drifts_of(course: [Vec2], land: Land, year: F32) -> List<Vec2> {
+  bends = smoothed(smoothed(smoothed(bends_of(course))))
+  var drifts = List.filled(course.size, vec2(0, 0))
+  var upstream: F32 = 0
+  for k in 1..course.size - 1 {
+    at = course[k]
+    upstream += (bends[k] - upstream) * 0.25
+    whim = noise(land.origin + vec2(at.x / 70, year / 90)) - 0.5
+    wear = tanh((upstream * 2.5 - bends[k]) * 4.5 + whim * 0.35)
+    outward = -(course[k + 1] - course[k - 1]).normalize_or_zero().perpendicular()
+    freedom = saturate(F32(min(k, course.size - 1 - k)) / 10)
+    drifts[k] = (outward * wear + downhill(at)) * (fastest_drift * freedom)
+  }
+
+  drifts
+}
+
+// The valley's sides push the river back, and in the end push harder than it can wear.
+fn downhill(at: Vec2) -> Vec2 {
+  astray = at.y - floor_y(at.x)
+  vec2(0, -sign(astray) * smoothstep(70, 230, abs(astray)) * 1.3)
+}
+
+// How sharply the course turns at each point.
+fn bends_of(course: [Vec2]) -> List<F32> {
+  var bends = List.filled(course.size, F32(0))
+  for k in 1..course.size - 1 {
+    (before, after) = (course[k] - course[k - 1], course[k + 1] - course[k])
+    bends[k] = before.cross(after).atan2(before.dot(after))
+  }
+
+  bends
+}
+
+fn smoothed(values: [F32]) -> List<F32> {
+  List.filled_by(values.size, k => {
+    (values[max(k - 1, 0)] + values[k] * 2 + values[min(k + 1, values.size - 1)]) / 4
+  })
+}
+
+fn evenly_spaced(course: [Vec2]) -> List<Vec2> {
+  var even: List<Vec2> = [course[0]]
+  var ahead = spacing
+  for k in 1..course.size {
+    length = (course[k] - course[k - 1]).length()
+    while ahead < length {
+      even.push(course[k - 1].mix(course[k], ahead / length))
+      ahead += spacing
+    }
+
+    ahead -= length
+  }
+
+  even[even.size - 1] = course[course.size - 1]
+  even
+}
+
+fn River.cut_off_loops(edit self, year: F32) {
+  shortest_loop = 12
+  var start = 0
+  while start + shortest_loop < @course.size {
+    neck = @course[start]
+    beyond = start + shortest_loop
+    if @course[beyond..].find_last_where(at => (at - neck).length() < half_width * 2.4) is some(k) {
+      @old_beds.append(pond_of(@course[start..=beyond + k], year))
+      @course.remove_range(start + 1, beyond + k)
+    }
+
+    start += 1
+  }
+}
+
+// A pond silts up from its two ends, so it shrinks to a crescent.
+fn pond_of(bend: [Vec2], year: F32) -> List<OldBed> {
+  List.filled_by(bend.size - 1, k => {
+    along = (F32(k) + 0.5) / F32(bend.size - 1)
+    wet_years = 4 + (along * (1 - along) * 4).powi(4) * 330
+    OldBed { from: bend[k], to: bend[k + 1], year, wet_years }
+  })
+}

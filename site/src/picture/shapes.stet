@@ -1,0 +1,14 @@
+// Distances to simple shapes, which are negative inside them.
+import shading { Vec2, fract, saturate, vec2 }
+
+pub fn segment(at: Vec2, from: Vec2, to: Vec2) -> F32 {
+  along = saturate((at - from).dot(to - from) / max((to - from).length_squared(), 0.000001))
+  (at - from.mix(to, along)).length()
+}
+
+// A number from 0 to 1 that looks random, and is cheap on a GPU.
+pub fn hash(at: Vec2) -> F32 {
+  mixed = (at * vec2(0.1031, 0.1137)).map(fract)
+  spread = mixed + mixed.dot(vec2(mixed.y, mixed.x) + 33.33)
+  fract((spread.x + spread.y) * spread.x)
+}
