@@ -2,6 +2,7 @@ import shading { Vec2 }
 import test_tabs { BrowserTab, TestColor, css, open_blank_tab, open_tab, wait }
 
 import ./history/valley { Valley }
+import ./history/woods { Tree }
 
 with test_tabs
 
@@ -96,4 +97,19 @@ test "the river moves to its new course when the thunder passes, and not before"
   expect out_of_ten(tab, taken, is_water) >= 8
   wide_ponds = ponds.filter(bed => bed.half_width_in(1650) > 6)
   expect out_of_ten(tab, wide_ponds.map(bed => bed.from), is_water) >= 8
+}
+
+fn crown_of(tree: Tree) -> Vec2 { tree.at - vec2(1, tree.height * 0.45) }
+
+fn is_golden(color: TestColor) -> Bool { color.r > color.g + 10 and color.r > color.b + 40 }
+
+test "thunder raises new trees" {
+  set_time_limit(10m)
+  birches = valley_in(1).woods.trees().filter(tree => tree.species == :birch)
+  crowns = birches.filter(tree => 1600 < tree.life.born < 1615).map(crown_of)
+  tab = open_valley()
+  run(tab, 500ms)
+  expect out_of_ten(tab, crowns, is_golden) <= 3
+  run(tab, 18s)
+  expect out_of_ten(tab, crowns, is_golden) >= 7
 }

@@ -5,24 +5,30 @@
 // writes dates that lie within it, which is why what a flash has shown can't change afterward.
 import random { Rng }
 import ./calendar { year_of }
-import ./land { Land }
+import ./land { Land, doorstep }
+import ./land_use { LandUse }
 import ./river { River }
+import ./woods { Woods }
 
 // The valley has this many eras behind it when the page opens.
 const eras_of_prehistory = 14
+
+const garden_radius: F32 = 150
 
 // `era` is the latest that has been written.
 pub type Valley {
   pub readonly era: Int,
   pub readonly land: Land,
   pub readonly river: River,
+  pub readonly woods: Woods,
   rng: Rng,
 }
 
 pub fn Valley.new(seed: u32) -> Valley {
   land = Land(seed)
   var rng = random.new(seed)
-  var valley = Valley { era: -eras_of_prehistory, land, river: River(land), rng }
+  woods = Woods(edit rng, land)
+  var valley = Valley { era: -eras_of_prehistory, land, river: River(land), woods, rng }
   while valley.era < 0 { valley.grow() }
   valley.forget_before(0)
   valley
@@ -32,11 +38,27 @@ pub fn Valley.new(seed: u32) -> Valley {
 pub fn Valley.grow(edit self) {
   year = F32(year_of(@era))
   @river.flow(@land, year)
+  var uses = @reserved_land()
+  @woods.grow(edit @rng, @land, uses, year)
   @era += 1
+}
+
+// The ground that nothing else may have at the end of the era that's being written.
+fn Valley.reserved_land(self) -> LandUse {
+  year = F32(year_of(@era + 1))
+  var uses = LandUse()
+  for at in @river.course { uses.take_up(at, river.half_width + 7, :water) }
+  for bed in @river.old_beds {
+    if bed.half_width_in(year) > 0 { uses.take_up(bed.from, bed.half_width_in(year) + 6, :water) }
+  }
+
+  uses.take_up(doorstep, garden_radius, :garden)
+  uses
 }
 
 // Drops whatever had vanished by this era.
 pub fn Valley.forget_before(edit self, era: Int) {
   year = F32(year_of(era))
   @river.forget_before(year)
+  @woods.forget_before(year)
 }

@@ -1,11 +1,13 @@
 // Paints the valley, with each place as it is in the year that a YearMap gives it.
 import gpu
 import graphics as g
-import shading { transparent }
+import shading { Vec2, transparent }
 import ../history/land { Land }
 import ../history/river { OldBed, Reach }
 import ../history/valley { Valley }
+import ./figures { Figure, figures_of }
 import ./ground
+import ./setting { Setting }
 import ./view { View }
 import ./water
 import ./years { YearMap }
@@ -18,6 +20,7 @@ pub type Scene {
   relief: g.Texture,
   reaches: gpu.Buffer<Reach>,
   old_beds: gpu.Buffer<OldBed>,
+  figures: gpu.Buffer<Figure>,
 }
 
 pub fn Scene.new(valley: Valley, relief: g.Texture, view: View) -> Scene {
@@ -28,6 +31,7 @@ pub fn Scene.new(valley: Valley, relief: g.Texture, view: View) -> Scene {
     relief,
     reaches: gpu.Buffer.of(valley.river.reaches),
     old_beds: gpu.Buffer.of(valley.river.old_beds),
+    figures: gpu.Buffer.of(figures_of(valley, view)),
   }
 }
 
@@ -42,6 +46,7 @@ pub fn Scene.paint(self, edit frame: g.Frame, years: YearMap, time: F32) -> g.Te
   frame.render_to_texture(frame.width, frame.height, transparent, (edit pass) => {
     pass.camera = @view.camera
     @paint_ground(edit pass, survey, years, time)
+    @paint_figures(edit pass, years, time)
   })
 }
 
@@ -52,4 +57,18 @@ fn Scene.paint_ground(self, edit pass: g.RenderPass, survey: g.Texture, years: Y
     bare = ground.color_at(@land, @relief, @view, at, year)
     water.over(bare, surveyed, @view, at, @land.cold(year), time)
   })
+}
+
+fn Scene.paint_figures(self, edit pass: g.RenderPass, years: YearMap, time: F32) {
+  pass.draw_quads(
+    @figures,
+    :premultiplied,
+    figure => figure.quad(@setting_at(figure.at(), years, time)),
+    (pixel, figure) => figure.color_at(@setting_at(figure.at(), years, time), pixel.position_2d()),
+  )
+}
+
+fn Scene.setting_at(self, at: Vec2, years: YearMap, time: F32) -> Setting {
+  (foot, year, tremor) = (@view.turn(at), years.year(at), years.tremor(at))
+  Setting { foot, pixel: @view.pixel, time, year, cold: @land.cold(year), tremor }
 }

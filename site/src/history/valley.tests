@@ -1,0 +1,61 @@
+import shading { Vec2 }
+import ./life { Life }
+
+// All that a drawing can learn from a life in one year, or none if there's nothing to draw.
+fn stage(life: Life, at: Vec2, year: F32) -> (F32, F32, F32, F32)? {
+  if year <= life.born { return none }
+  (at.x, at.y, year - life.born, max(year - life.falls, 0))
+}
+
+fn stages_in(valley: Valley, year: F32) -> List<(F32, F32, F32, F32)> {
+  valley.woods.trees().filter_map(tree => stage(tree.life, tree.at, year)).sorted()
+}
+
+test "writing later eras changes nothing in a year that a flash has shown" {
+  set_time_limit(120s)
+  var valley = Valley(each(1, 2))
+  for _ in 0..12 {
+    shown = copy valley
+    year = F32(year_of(shown.era))
+    valley.grow()
+    valley.grow()
+    expect stages_in(valley, year) == stages_in(shown, year)
+    expect valley.river.reaches.filter(reach => reach.year < year) == shown.river.reaches
+    expect valley.river.old_beds.filter(bed => bed.year < year) == shown.river.old_beds
+  }
+}
+
+test "a seed always grows the same valley, and another seed doesn't" {
+  set_time_limit(120s)
+  expect stages_in(Valley(1), 1600) == stages_in(Valley(1), 1600)
+  expect Valley(1).river != Valley(2).river
+}
+
+// Left alone, the storm takes two hours over this many eras.
+test "after twenty thousand years the valley is still full, still changing, and no larger" {
+  set_time_limit(10m)
+  var valley = Valley(3)
+  for era in 0..400 {
+    year = F32(year_of(era))
+    valley.forget_before(era)
+    valley.grow()
+    trees = valley.woods.trees()
+    expect trees.size < 7000
+    expect trees.count(tree => tree.life.goes_on()) > 300
+    expect trees.count(tree => tree.life.born > year) > 50
+  }
+}
+
+fn is_in_river(valley: Valley, at: Vec2) -> Bool {
+  valley.river.course.any(water => (water - at).length() < river.half_width)
+}
+
+test "nothing is left standing in the river" {
+  set_time_limit(120s)
+  var valley = Valley(each(1, 2))
+  for _ in 0..15 {
+    valley.grow()
+    expect not valley.woods.trees()
+      .any(tree => tree.life.goes_on() and is_in_river(valley, tree.at))
+  }
+}

@@ -1,0 +1,93 @@
+// The woods, which creep about the valley as the centuries pass, and take back any ground that's
+// left alone.
+import random { Rng }
+import shading { Rgb, Vec2, noise, smoothstep, srgb, vec2 }
+import ./chance { between, jitter }
+import ./land { Land, hilltop }
+import ./land_use { LandUse }
+import ./life { Life }
+import ../rules/places
+
+const spacing = 16
+
+pub table Species | leaves: u32 | height: F32 {
+  oak             | 0x4c9463    | 24
+  pine            | 0x2b7870    | 31
+  poplar          | 0x9db85c    | 31
+  birch           | 0xdcae4c    | 22
+  beech           | 0xc26a42    | 25
+  cherry          | 0xe29cb4    | 20
+}
+
+pub data Tree { at: Vec2, life: Life, species: Species, height: F32, leaves: Rgb }
+
+// A spot with room for one tree.
+type Site { at: Vec2, altitude: F32, tree: Tree? = none }
+
+pub type Woods { sites: List<Site>, felled: List<Tree> = [] }
+
+pub fn Woods.new(edit rng: Rng, land: Land) -> Woods {
+  var sites = List<Site>()
+  for y in 0..places.valley_breadth + spacing by spacing {
+    for x in 0..=places.valley_length by spacing {
+      at = vec2(F32(x), F32(y)) + jitter(edit rng, 7)
+
+      // Nothing grows where the lightning keeps striking.
+      if (at - hilltop).length() > 75 { sites.push(Site { at, altitude: land.height(at) }) }
+    }
+  }
+
+  Woods { sites }
+}
+
+// Every tree that's remembered, living or not.
+pub fn Woods.trees(self) -> List<Tree> { @felled + @sites.filter_map(site => site.tree) }
+
+pub fn Woods.grow(edit self, edit rng: Rng, land: Land, uses: LandUse, year: F32) {
+  for edit site in @sites {
+    is_wild = uses.at(site.at) == :wild
+    vigor = vigor_at(site, land, year)
+    if edit site.tree is some(tree) {
+      if is_wild and year - tree.life.born < between(edit rng, 60, 260 + vigor * 900) { continue }
+      tree.life.end(edit rng, year)
+      @felled.push(tree)
+      site.tree = none
+    }
+
+    if is_wild and between(edit rng, 0, 1) < vigor * 0.7 + 0.004 {
+      site.tree = sapling(edit rng, site, land, year)
+    }
+  }
+}
+
+pub fn Woods.forget_before(edit self, year: F32) {
+  @felled.retain(tree => tree.life.fallen(year) < 1)
+}
+
+// How well trees do here, from 0 to 1. Two patterns slide across each other, so woods change shape.
+fn vigor_at(site: Site, land: Land, year: F32) -> F32 {
+  broad = noise(land.origin + site.at / 210 + vec2(year / 520, 0))
+  fine = noise(land.origin + site.at / 85 - vec2(0, year / 340))
+  smoothstep(0.58, 0.66, broad * 0.65 + fine * 0.35 + min(site.altitude, 0.5) * 0.12)
+}
+
+fn sapling(edit rng: Rng, site: Site, land: Land, year: F32) -> Tree {
+  grove = noise(land.origin + site.at / 230 + vec2(40, year / 600)) + between(edit rng, -0.07, 0.07)
+  harshness = site.altitude + land.cold(year) * 0.6 + between(edit rng, -0.12, 0.12)
+  species = species_for(grove, harshness)
+  Tree {
+    at: site.at,
+    life: Life.beginning(edit rng, year),
+    species,
+    height: species.height * between(edit rng, 0.8, 1.25),
+    leaves: srgb(species.leaves) * between(edit rng, 0.7, 1.1),
+  }
+}
+
+fn species_for(grove: F32, harshness: F32) -> Species {
+  if harshness > 0.62 { return :pine }
+  if harshness < -0.03 { return :poplar }
+  if grove < 0.15 { return :cherry }
+  if grove < 0.6 { return :oak }
+  if grove < 0.76 { :birch } else { :beech }
+}
