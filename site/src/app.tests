@@ -113,3 +113,12 @@ test "thunder raises new trees" {
   run(tab, 18s)
   expect out_of_ten(tab, crowns, is_golden) >= 7
 }
+
+test "the first screen shows what people have made" {
+  set_time_limit(10m)
+  valley = valley_in(0)
+  tab = open_valley()
+  run(tab, 500ms)
+  streets = valley.lanes.all.filter(lane => lane.new_width > 6).map(lane => lane.from)
+  expect out_of_ten(tab, streets, color => color.r > 110 and color.b > 110) >= 7
+}

@@ -7,7 +7,10 @@ import random { Rng }
 import ./calendar { year_of }
 import ./land { Land, doorstep }
 import ./land_use { LandUse }
+import ./lanes { Lanes }
+import ./lattice { Lattice }
 import ./river { River }
+import ./towns { Town, settle }
 import ./woods { Woods }
 
 // The valley has this many eras behind it when the page opens.
@@ -21,6 +24,9 @@ pub type Valley {
   pub readonly land: Land,
   pub readonly river: River,
   pub readonly woods: Woods,
+  pub readonly towns: List<Town> = [],
+  pub readonly lanes: Lanes,
+  lattice: Lattice,
   rng: Rng,
 }
 
@@ -28,7 +34,17 @@ pub fn Valley.new(seed: u32) -> Valley {
   land = Land(seed)
   var rng = random.new(seed)
   woods = Woods(edit rng, land)
-  var valley = Valley { era: -eras_of_prehistory, land, river: River(land), woods, rng }
+  lattice = Lattice(edit rng, land)
+  var valley = Valley {
+    era: -eras_of_prehistory,
+    land,
+    river: River(land),
+    woods,
+    lanes: Lanes(lattice, land),
+    lattice,
+    rng,
+  }
+
   while valley.era < 0 { valley.grow() }
   valley.forget_before(0)
   valley
@@ -38,7 +54,9 @@ pub fn Valley.new(seed: u32) -> Valley {
 pub fn Valley.grow(edit self) {
   year = F32(year_of(@era))
   @river.flow(@land, year)
+  settle(edit @towns, edit @rng, @lattice, year)
   var uses = @reserved_land()
+  @lanes.wear(edit uses, @lattice, @towns, year)
   @woods.grow(edit @rng, @land, uses, year)
   @era += 1
 }
@@ -61,4 +79,6 @@ pub fn Valley.forget_before(edit self, era: Int) {
   year = F32(year_of(era))
   @river.forget_before(year)
   @woods.forget_before(year)
+  @towns.retain(town => town.progress(year) < 1.3)
+  @lanes.forget_before(year)
 }

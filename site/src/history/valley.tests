@@ -22,6 +22,7 @@ test "writing later eras changes nothing in a year that a flash has shown" {
     expect stages_in(valley, year) == stages_in(shown, year)
     expect valley.river.reaches.filter(reach => reach.year < year) == shown.river.reaches
     expect valley.river.old_beds.filter(bed => bed.year < year) == shown.river.old_beds
+    expect valley.lanes.all.filter(lane => lane.year < year) == shown.lanes.all
   }
 }
 
@@ -40,7 +41,8 @@ test "after twenty thousand years the valley is still full, still changing, and 
     valley.forget_before(era)
     valley.grow()
     trees = valley.woods.trees()
-    expect trees.size < 7000
+    expect valley.towns.any(town => town.is_lived_in(year + 50))
+    expect trees.size < 7000 and valley.lanes.all.size < 1500 and valley.towns.size < 12
     expect trees.count(tree => tree.life.goes_on()) > 300
     expect trees.count(tree => tree.life.born > year) > 50
   }
@@ -58,4 +60,14 @@ test "nothing is left standing in the river" {
     expect not valley.woods.trees()
       .any(tree => tree.life.goes_on() and is_in_river(valley, tree.at))
   }
+}
+
+test "every street began as a footpath" {
+  set_time_limit(120s)
+  var valley = Valley(1)
+  for _ in 0..10 { valley.grow() }
+  all = valley.lanes.all
+  expect all.all(lane => lane.old_width > 0 or lane.new_width == lanes.footpath_width)
+  paths = all.filter(lane => lane.old_width == 0).map(lane => (lane.from, lane.to))
+  expect all.any(lane => lane.new_width == lanes.street_width and paths.has((lane.from, lane.to)))
 }

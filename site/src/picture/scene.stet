@@ -3,10 +3,12 @@ import gpu
 import graphics as g
 import shading { Vec2, transparent }
 import ../history/land { Land }
+import ../history/lanes { Lane }
 import ../history/river { OldBed, Reach }
 import ../history/valley { Valley }
 import ./figures { Figure, figures_of }
 import ./ground
+import ./roads
 import ./setting { Setting }
 import ./view { View }
 import ./water
@@ -20,6 +22,7 @@ pub type Scene {
   relief: g.Texture,
   reaches: gpu.Buffer<Reach>,
   old_beds: gpu.Buffer<OldBed>,
+  lanes: gpu.Buffer<Lane>,
   figures: gpu.Buffer<Figure>,
 }
 
@@ -31,6 +34,7 @@ pub fn Scene.new(valley: Valley, relief: g.Texture, view: View) -> Scene {
     relief,
     reaches: gpu.Buffer.of(valley.river.reaches),
     old_beds: gpu.Buffer.of(valley.river.old_beds),
+    lanes: gpu.Buffer.of(valley.lanes.all),
     figures: gpu.Buffer.of(figures_of(valley, view)),
   }
 }
@@ -41,6 +45,7 @@ pub fn Scene.paint(self, edit frame: g.Frame, years: YearMap, time: F32) -> g.Te
     pass.camera = @view.camera
     water.survey_old_beds(edit pass, @old_beds, @view, years)
     water.survey_river(edit pass, @reaches, @view, years)
+    roads.survey(edit pass, @lanes, @view, years)
   })
 
   frame.render_to_texture(frame.width, frame.height, transparent, (edit pass) => {
@@ -55,7 +60,7 @@ fn Scene.paint_ground(self, edit pass: g.RenderPass, survey: g.Texture, years: Y
     at = @view.point_at(pixel.uv)
     (year, surveyed) = (years.year(at), survey.load(pixel.column(), pixel.row()))
     bare = ground.color_at(@land, @relief, @view, at, year)
-    water.over(bare, surveyed, @view, at, @land.cold(year), time)
+    roads.over(water.over(bare, surveyed, @view, at, @land.cold(year), time), surveyed, @view)
   })
 }
 

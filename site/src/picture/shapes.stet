@@ -1,5 +1,5 @@
 // Distances to simple shapes, which are negative inside them.
-import shading { Vec2, fract, saturate, vec2 }
+import shading { Quad, Vec2, fract, saturate, vec2 }
 
 pub fn segment(at: Vec2, from: Vec2, to: Vec2) -> F32 {
   along = saturate((at - from).dot(to - from) / max((to - from).length_squared(), 0.000001))
@@ -11,4 +11,9 @@ pub fn hash(at: Vec2) -> F32 {
   mixed = (at * vec2(0.1031, 0.1137)).map(fract)
   spread = mixed + mixed.dot(vec2(mixed.y, mixed.x) + 33.33)
   fract((spread.x + spread.y) * spread.x)
+}
+
+// The quad around a stroke, or one with no area if it needn't be drawn.
+pub fn stroke_if(is_drawn: Bool, from: Vec2, to: Vec2, radius: F32) -> Quad {
+  if is_drawn { Quad.stroke(from, to, radius) } else { Quad.square(from, 0) }
 }

@@ -4,7 +4,7 @@ import gpu
 import graphics as g
 import shading { Quad, Rgb, Rgba, Vec2, floor, fract, noise, rgba, smoothstep, srgb, vec2 }
 import ../history/river { OldBed, Reach, half_width, scar_years, step_years }
-import ./shapes { hash, segment }
+import ./shapes { hash, segment, stroke_if }
 import ./view { View }
 import ./years { YearMap }
 
@@ -17,11 +17,6 @@ const ice = srgb(0xa9d3ec)
 const bank = srgb(0x14304a)
 const silt = srgb(0xb9bb8a)
 
-// A piece that's far from its own years is given no area.
-fn quad_if(is_near_its_time: Bool, from: Vec2, to: Vec2, radius: F32) -> Quad {
-  if is_near_its_time { Quad.stroke(from, to, radius) } else { Quad.square(from, 0) }
-}
-
 pub fn survey_river(
   edit pass: g.RenderPass,
   reaches: gpu.Buffer<Reach>,
@@ -31,7 +26,7 @@ pub fn survey_river(
   pass.draw_quads(
     reaches,
     :max,
-    reach => quad_if(
+    reach => stroke_if(
       (years.year(reach.from) - reach.year).abs() < 200,
       view.turn(reach.from),
       view.turn(reach.to),
@@ -58,7 +53,7 @@ pub fn survey_old_beds(
   pass.draw_quads(
     beds,
     :max,
-    bed => quad_if(
+    bed => stroke_if(
       -50 < years.year(bed.from) - bed.year < scar_years,
       view.turn(bed.from),
       view.turn(bed.to),

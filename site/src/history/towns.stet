@@ -1,0 +1,75 @@
+// Towns, each of which is founded, grows for some centuries, and dwindles away.
+import random { Rng }
+import shading { Vec2, abs, smoothstep, vec2 }
+import ./chance { between }
+import ./land { doorstep, extent, floor_y, hilltop }
+import ./lattice { Lattice }
+
+const name_starts = [
+  "Ash", "Alder", "Bram", "Cold", "Crow", "Elder", "Fen", "Hart", "Hazel", "Heron", "Kings", "Lark",
+  "Mill", "Nettle", "Otter", "Rain", "Rush", "Sallow", "Stan", "Thorn", "Wick", "Wren", "Yarrow",
+]
+
+const name_ends = [
+  "bourne", "bury", "combe", "cote", "field", "ford", "ham", "holt", "ley", "mere", "stead",
+  "worth",
+]
+
+// `gateway` is where its road leaves the valley.
+pub data Town { name: Text, at: Vec2, gateway: Vec2, founded: F32, span: F32, greatest_radius: F32 }
+
+// How far it is through its life, from 0 to 1.
+pub fn Town.progress(self, year: F32) -> F32 { (year - @founded) / @span }
+
+pub fn Town.is_lived_in(self, year: F32) -> Bool { 0 < @progress(year) < 1 }
+
+pub fn Town.radius(self, year: F32) -> F32 {
+  if not @is_lived_in(year) { return 0 }
+  prime = smoothstep(-0.05, 0.6, @progress(year)) * smoothstep(1, 0.72, @progress(year))
+  36 + (@greatest_radius - 36) * prime
+}
+
+// How far a point is from a town, in that town's radii. Below 1, it's in the town.
+pub fn remoteness(towns: [Town], at: Vec2, year: F32) -> F32 {
+  var least: F32 = 99
+  for town in towns {
+    if town.is_lived_in(year) {
+      least = min(least, (at - town.at).length() / town.radius(year))
+    }
+  }
+
+  least
+}
+
+// Whenever no town is young, a new one is founded, so the valley is never empty.
+pub fn settle(edit towns: List<Town>, edit rng: Rng, lattice: Lattice, year: F32) {
+  is_needed = not towns.any(town => town.progress(year) < 0.3)
+  has_room = towns.count(town => town.is_lived_in(year)) < 4
+  if not (is_needed or (has_room and rng.chance(0.25))) { return }
+
+  sites = List.filled_by(7, _ => vec2(between(edit rng, 150, 1450), between(edit rng, 130, 870)))
+  best = sites.max_by(site => appeal(site, towns, year)) else panic("there are seven sites")
+  at = lattice.corners[lattice.corner_near(best)]
+  name = name_starts[rng.below(name_starts.size)] + name_ends[rng.below(name_ends.size)]
+  towns.push(Town {
+    name,
+    at,
+    gateway: vec2(
+      at.x + between(edit rng, -400, 400),
+      if at.y < floor_y(at.x) { -60 } else { extent.y + 60 },
+    ),
+    founded: year + 10,
+    span: between(edit rng, 650, 1150),
+    greatest_radius: between(edit rng, 85, 200),
+  })
+}
+
+// Settlers want elbow room, and to be near the river but not in its way.
+fn appeal(site: Vec2, towns: [Town], year: F32) -> F32 {
+  var room = min((site - doorstep).length() - 80, (site - hilltop).length() * 1.3)
+  for town in towns {
+    if town.is_lived_in(year) { room = min(room, (site - town.at).length()) }
+  }
+
+  min(room, 380) - abs(abs(site.y - floor_y(site.x)) - 210) * 0.7
+}
