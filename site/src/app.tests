@@ -121,4 +121,10 @@ test "the first screen shows what people have made" {
   run(tab, 500ms)
   streets = valley.lanes.all.filter(lane => lane.new_width > 6).map(lane => lane.from)
   expect out_of_ten(tab, streets, color => color.r > 110 and color.b > 110) >= 7
+  houses = valley.houses.buildings().filter(building => building.life.goes_on())
+  thatch = houses.map(house => house.at - vec2(0, (house.design.storeys + 0.5) * house.scale))
+  expect out_of_ten(tab, thatch, is_golden) >= 8
+  corn = valley.fields.all().filter(field => field.life.goes_on() and field.crop.r > 0.38)
+  expect out_of_ten(tab, corn.map(field => field.plot.middle()), color => color.r > color.b + 25)
+    >= 8
 }

@@ -17,6 +17,8 @@ pub fn place_of(at: Vec2) -> Place {
   }
 }
 
+pub fn is_in_valley(at: Vec2) -> Bool { 0 <= at.x <= extent.x and 0 <= at.y <= extent.y }
+
 // The middle of the valley's floor, which slants between the hill and the porch.
 pub fn floor_y(x: F32) -> F32 { 700 - x * 0.25 }
 

@@ -71,5 +71,5 @@ fn appeal(site: Vec2, towns: [Town], year: F32) -> F32 {
     if town.is_lived_in(year) { room = min(room, (site - town.at).length()) }
   }
 
-  min(room, 380) - abs(abs(site.y - floor_y(site.x)) - 210) * 0.7
+  min(room, 380) - abs(abs(site.y - floor_y(site.x)) - 290) * 0.9
 }

@@ -4,7 +4,10 @@
 // history can be drawn as it was in any year, and in a different year at each place. A new era only
 // writes dates that lie within it, which is why what a flash has shown can't change afterward.
 import random { Rng }
+import ./ages { age_in }
 import ./calendar { year_of }
+import ./fields { Fields }
+import ./houses { Houses }
 import ./land { Land, doorstep }
 import ./land_use { LandUse }
 import ./lanes { Lanes }
@@ -13,8 +16,9 @@ import ./river { River }
 import ./towns { Town, settle }
 import ./woods { Woods }
 
-// The valley has this many eras behind it when the page opens.
+// The valley has this many eras behind it when the page opens, and people came in the last few.
 const eras_of_prehistory = 14
+const eras_of_people = 7
 
 const garden_radius: F32 = 150
 
@@ -26,6 +30,9 @@ pub type Valley {
   pub readonly woods: Woods,
   pub readonly towns: List<Town> = [],
   pub readonly lanes: Lanes,
+  pub readonly houses: Houses,
+  pub readonly fields: Fields,
+  pub readonly seed: u32,
   lattice: Lattice,
   rng: Rng,
 }
@@ -35,12 +42,17 @@ pub fn Valley.new(seed: u32) -> Valley {
   var rng = random.new(seed)
   woods = Woods(edit rng, land)
   lattice = Lattice(edit rng, land)
+  houses = Houses(edit rng, lattice)
+  fields = Fields(edit rng, lattice)
   var valley = Valley {
     era: -eras_of_prehistory,
     land,
     river: River(land),
     woods,
     lanes: Lanes(lattice, land),
+    houses,
+    fields,
+    seed,
     lattice,
     rng,
   }
@@ -53,10 +65,13 @@ pub fn Valley.new(seed: u32) -> Valley {
 // Writes the next fifty years.
 pub fn Valley.grow(edit self) {
   year = F32(year_of(@era))
+  age = age_in(@seed, year_of(@era))
   @river.flow(@land, year)
-  settle(edit @towns, edit @rng, @lattice, year)
+  if @era >= -eras_of_people { settle(edit @towns, edit @rng, @lattice, year) }
   var uses = @reserved_land()
   @lanes.wear(edit uses, @lattice, @towns, year)
+  @houses.build(edit @rng, edit uses, @towns, age, year)
+  @fields.farm(edit @rng, edit uses, @towns, year)
   @woods.grow(edit @rng, @land, uses, year)
   @era += 1
 }
@@ -81,4 +96,6 @@ pub fn Valley.forget_before(edit self, era: Int) {
   @woods.forget_before(year)
   @towns.retain(town => town.progress(year) < 1.3)
   @lanes.forget_before(year)
+  @houses.forget_before(year)
+  @fields.forget_before(year)
 }

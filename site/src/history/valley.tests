@@ -8,7 +8,13 @@ fn stage(life: Life, at: Vec2, year: F32) -> (F32, F32, F32, F32)? {
 }
 
 fn stages_in(valley: Valley, year: F32) -> List<(F32, F32, F32, F32)> {
-  valley.woods.trees().filter_map(tree => stage(tree.life, tree.at, year)).sorted()
+  lives_in(valley).filter_map(((life, at)) => stage(life, at, year)).sorted()
+}
+
+fn lives_in(valley: Valley) -> List<(Life, Vec2)> {
+  valley.woods.trees().map(tree => (tree.life, tree.at))
+    + valley.houses.buildings().map(building => (building.life, building.at))
+    + valley.fields.all().map(field => (field.life, field.plot.middle()))
 }
 
 test "writing later eras changes nothing in a year that a flash has shown" {
@@ -41,6 +47,8 @@ test "after twenty thousand years the valley is still full, still changing, and 
     valley.forget_before(era)
     valley.grow()
     trees = valley.woods.trees()
+    buildings = valley.houses.buildings()
+    expect buildings.size < 2000 and buildings.count(building => building.life.goes_on()) > 10
     expect valley.towns.any(town => town.is_lived_in(year + 50))
     expect trees.size < 7000 and valley.lanes.all.size < 1500 and valley.towns.size < 12
     expect trees.count(tree => tree.life.goes_on()) > 300
@@ -57,8 +65,7 @@ test "nothing is left standing in the river" {
   var valley = Valley(each(1, 2))
   for _ in 0..15 {
     valley.grow()
-    expect not valley.woods.trees()
-      .any(tree => tree.life.goes_on() and is_in_river(valley, tree.at))
+    expect not lives_in(valley).any(((life, at)) => life.goes_on() and is_in_river(valley, at))
   }
 }
 

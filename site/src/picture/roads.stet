@@ -42,11 +42,11 @@ pub fn survey(edit pass: g.RenderPass, lanes: gpu.Buffer<Lane>, view: View, year
 // No lane runs quite straight.
 pub fn winding(at: Vec2) -> Vec2 { at + vec2(sin(at.y * 0.075), sin(at.x * 0.068)) * 2.2 }
 
-pub fn over(ground: Rgb, surveyed: Rgba, view: View) -> Rgb {
+pub fn over(ground: Rgba, surveyed: Rgba, view: View) -> Rgba {
   (to_edge, width) = (margin - surveyed.b, surveyed.a)
   if width == 0 { return ground }
   bridge = view.cover(to_shore(surveyed) - 3)
   surface = dust.mix(paving, smoothstep(4, street_width, width)).mix(planks, bridge)
   kerb = view.line(to_edge - bridge, 1 + bridge * 0.6) * smoothstep(2, 4, width)
-  ground.mix(surface, view.cover(to_edge - bridge)).mix(ink, kerb * 0.8)
+  ground.mix(surface.opaque(), view.cover(to_edge - bridge)).mix(ink.opaque(), kerb * 0.8)
 }

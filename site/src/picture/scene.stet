@@ -2,10 +2,14 @@
 import gpu
 import graphics as g
 import shading { Vec2, transparent }
+import ../history/fields { Field }
+import ../history/houses { Building }
 import ../history/land { Land }
 import ../history/lanes { Lane }
 import ../history/river { OldBed, Reach }
 import ../history/valley { Valley }
+import ./buildings { glow_at, glow_quad }
+import ./farmland
 import ./figures { Figure, figures_of }
 import ./ground
 import ./roads
@@ -23,6 +27,8 @@ pub type Scene {
   reaches: gpu.Buffer<Reach>,
   old_beds: gpu.Buffer<OldBed>,
   lanes: gpu.Buffer<Lane>,
+  fields: gpu.Buffer<Field>,
+  buildings: gpu.Buffer<Building>,
   figures: gpu.Buffer<Figure>,
 }
 
@@ -35,6 +41,8 @@ pub fn Scene.new(valley: Valley, relief: g.Texture, view: View) -> Scene {
     reaches: gpu.Buffer.of(valley.river.reaches),
     old_beds: gpu.Buffer.of(valley.river.old_beds),
     lanes: gpu.Buffer.of(valley.lanes.all),
+    fields: gpu.Buffer.of(valley.fields.all()),
+    buildings: gpu.Buffer.of(valley.houses.buildings()),
     figures: gpu.Buffer.of(figures_of(valley, view)),
   }
 }
@@ -50,21 +58,48 @@ pub fn Scene.paint(self, edit frame: g.Frame, years: YearMap, time: F32) -> g.Te
 
   frame.render_to_texture(frame.width, frame.height, transparent, (edit pass) => {
     pass.camera = @view.camera
-    @paint_ground(edit pass, survey, years, time)
+    @paint_ground(edit pass, years)
+    @paint_survey(edit pass, survey, years, time)
     @paint_figures(edit pass, years, time)
   })
 }
 
-fn Scene.paint_ground(self, edit pass: g.RenderPass, survey: g.Texture, years: YearMap, time: F32) {
+fn Scene.paint_ground(self, edit pass: g.RenderPass, years: YearMap) {
   pass.fill(pixel => {
     at = @view.point_at(pixel.uv)
-    (year, surveyed) = (years.year(at), survey.load(pixel.column(), pixel.row()))
-    bare = ground.color_at(@land, @relief, @view, at, year)
-    roads.over(water.over(bare, surveyed, @view, at, @land.cold(year), time), surveyed, @view)
+    ground.color_at(@land, @relief, @view, at, years.year(at))
+  })
+
+  pass.draw_quads(
+    @fields,
+    :premultiplied,
+    field => farmland.quad(field, @view, years.year(field.plot.middle())),
+    (pixel, field) => {
+      at = @view.turn(pixel.position_2d())
+      year = years.year(at)
+      farmland.color_at(field, @view, at, year, @land.cold(year))
+    },
+  )
+}
+
+fn Scene.paint_survey(self, edit pass: g.RenderPass, survey: g.Texture, years: YearMap, time: F32) {
+  pass.fill_with_alpha(:premultiplied, pixel => {
+    (at, surveyed) = (@view.point_at(pixel.uv), survey.load(pixel.column(), pixel.row()))
+    roads.over(
+      water.color_at(surveyed, @view, at, @land.cold(years.year(at)), time),
+      surveyed,
+      @view,
+    )
   })
 }
 
 fn Scene.paint_figures(self, edit pass: g.RenderPass, years: YearMap, time: F32) {
+  pass.draw_quads(
+    @buildings,
+    :add,
+    building => glow_quad(building, @setting_at(building.at, years, time)),
+    (pixel, building) => glow_at(building, pixel.uv),
+  )
   pass.draw_quads(
     @figures,
     :premultiplied,

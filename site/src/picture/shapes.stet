@@ -6,6 +6,14 @@ pub fn segment(at: Vec2, from: Vec2, to: Vec2) -> F32 {
   (at - from.mix(to, along)).length()
 }
 
+pub fn box(at: Vec2, half_size: Vec2) -> F32 {
+  outside = at.abs() - half_size
+  outside.max(vec2(0, 0)).length() + min(max(outside.x, outside.y), 0)
+}
+
+// This is only near the true distance, which is enough to smooth an edge.
+pub fn ellipse(at: Vec2, radii: Vec2) -> F32 { ((at / radii).length() - 1) * min(radii.x, radii.y) }
+
 // A number from 0 to 1 that looks random, and is cheap on a GPU.
 pub fn hash(at: Vec2) -> F32 {
   mixed = (at * vec2(0.1031, 0.1137)).map(fract)

@@ -4,6 +4,7 @@ import ../history/woods { Tree }
 import ./brush { Brush, above, standing_quad }
 import ./ground { snow }
 import ./setting { Setting }
+import ./shapes { ellipse }
 
 const bark = srgb(0x3a2c30)
 const shade = srgb(0x143648)
@@ -33,7 +34,7 @@ pub fn color_at(tree: Tree, setting: Setting, point: Vec2) -> Rgba {
   brush.fill(max(abs(at.x) - 0.045, abs(at.y - 0.2) - 0.2), bark)
   crown = match tree.species {
     :pine => cone(at)
-    :poplar => (((at - vec2(0, 0.56)) / vec2(0.17, 0.45)).length() - 1) * 0.19
+    :poplar => ellipse(at - vec2(0, 0.56), vec2(0.17, 0.45))
     else => cloud(at, fract(tree.height * 7))
   }
 

@@ -80,15 +80,17 @@ pub fn survey_old_beds(
 // How many paces a surveyed point is from the water's edge. In the water it's negative.
 pub fn to_shore(survey: Rgba) -> F32 { margin - survey.r }
 
-pub fn over(ground: Rgb, survey: Rgba, view: View, at: Vec2, cold: F32, time: F32) -> Rgb {
+pub fn color_at(survey: Rgba, view: View, at: Vec2, cold: F32, time: F32) -> Rgba {
   shore = to_shore(survey)
-  dry = ground.mix(silt, max(survey.g * 0.3, smoothstep(margin, 1, shore) * 0.4))
+  dry = silt.opaque() * max(survey.g * 0.3, smoothstep(margin, 1, shore) * 0.4)
   if shore > margin - 1 { return dry }
 
   sheen = noise(view.turn(at) * vec2(0.05, 0.3) + vec2(time * -0.4, time * 0.3))
   open =
     shallows.mix(deeps, smoothstep(0, -8, shore)) * (0.8 + sheen * 0.35 + raindrop(view, at, time))
-  dry.mix(open.mix(ice, cold * 0.8), view.cover(shore)).mix(bank, view.line(shore, 1.3) * 0.9)
+  dry
+    .mix(open.mix(ice, cold * 0.8).opaque(), view.cover(shore))
+    .mix(bank.opaque(), view.line(shore, 1.3) * 0.9)
 }
 
 // Each small square of water has a drop fall in it now and then, and a ring spread out.

@@ -1,0 +1,121 @@
+// The buildings of the towns. They're rebuilt as fashions change, and left as ruins when their town
+// shrinks away from them.
+import random { Rng }
+import shading { Vec2, floor, saturate, vec2 }
+import ./ages { Age, Design }
+import ./calendar { era_years }
+import ./chance { between, jitter }
+import ./land { hilltop, is_in_valley }
+import ./land_use { LandUse }
+import ./lattice { Lattice }
+import ./life { Life }
+import ./towns { Town, remoteness }
+
+pub const ruin_years: F32 = 260
+
+// `scale` is the height of one storey, in paces.
+pub data Building {
+  at: Vec2,
+  life: Life,
+  design: Design,
+  scale: F32 = 9,
+  leaves_ruin: Bool = false,
+}
+
+// A spot with room for one building. Those with more `appeal` are built on first.
+type Lot { at: Vec2, appeal: F32, building: Building? = none }
+
+// Each age puts up a `tower` on the storm's hill.
+pub type Houses {
+  lots: List<Lot>,
+  tower: Building? = none,
+  fallen: List<Building> = [],
+  age: Int = -1,
+}
+
+pub fn Houses.new(edit rng: Rng, lattice: Lattice) -> Houses {
+  var lots = List<Lot>()
+  for plot in lattice.plots {
+    for uv in [vec2(0.29, 0.4), vec2(0.71, 0.4), vec2(0.29, 0.78), vec2(0.71, 0.78)] {
+      lots.push(Lot { at: plot.point(uv) + jitter(edit rng, 2), appeal: between(edit rng, 0, 1) })
+    }
+  }
+
+  Houses { lots: lots.filter(lot => is_in_valley(lot.at)) }
+}
+
+// Every building that's remembered, standing or not.
+pub fn Houses.buildings(self) -> List<Building> {
+  var all = @fallen + @lots.filter_map(lot => lot.building)
+  if @tower is some(tower) { all.push(tower) }
+  all
+}
+
+pub fn Houses.build(
+  edit self,
+  edit rng: Rng,
+  edit uses: LandUse,
+  towns: [Town],
+  age: Age,
+  year: F32,
+) {
+  for edit lot in @lots {
+    distance = remoteness(towns, lot.at, year + era_years)
+    is_free = uses.at(lot.at) == :wild
+    is_wanted = is_free and distance < lot.reach()
+    if edit lot.building is some(building) {
+      is_replaced = rng.chance(if building.design.style == age.style { 0.08 } else { 0.5 })
+      if is_replaced or not is_wanted {
+        building.life.end(edit rng, year)
+        building.leaves_ruin = is_free and not is_wanted
+        @fallen.push(building)
+        lot.building = none
+      }
+    }
+
+    if not is_wanted { continue }
+    if lot.building is none { lot.building = house(edit rng, lot, distance, age, year) }
+    uses.take_up(lot.at, 13, :built)
+  }
+
+  if age.number != @age { @raise_tower(edit rng, age, year) }
+}
+
+pub fn Houses.forget_before(edit self, year: F32) {
+  @fallen.retain(building => {
+    building.life.fallen(year) < 1
+      or (building.leaves_ruin and year < building.life.falls + ruin_years)
+  })
+}
+
+// How many radii from a town a lot may be, and still be built on. The best few are outlying farms.
+fn Lot.reach(self) -> F32 {
+  if @appeal > 0.975 { 2.3 } else { 0.55 + @appeal * 0.55 }
+}
+
+// Buildings are tallest in the middle of a town, where a few have spires.
+fn house(edit rng: Rng, lot: Lot, distance: F32, age: Age, year: F32) -> Building {
+  storeys = floor(1 + age.style.storeys * saturate(1 - distance) * between(edit rng, 0.4, 1))
+  design = if distance < 0.4 and lot.appeal > 0.85 {
+    spire(edit rng, age, storeys + 2)
+  } else {
+    age.design(edit rng, if rng.chance(0.8) { 2 } else { 1 }, storeys)
+  }
+
+  Building { at: lot.at, life: Life.beginning(edit rng, year), design }
+}
+
+fn spire(edit rng: Rng, age: Age, storeys: F32) -> Design {
+  Design { ..age.design(edit rng, 1, storeys), pitch: 2.2 }
+}
+
+fn Houses.raise_tower(edit self, edit rng: Rng, age: Age, year: F32) {
+  if edit @tower is some(tower) {
+    tower.life.end(edit rng, year)
+    @fallen.push(tower)
+  }
+
+  design = spire(edit rng, age, min(age.style.storeys + 1, 4))
+  @tower = Building { at: hilltop, life: Life.beginning(edit rng, year), design, scale: 13 }
+  @age = age.number
+}
