@@ -128,3 +128,19 @@ test "the first screen shows what people have made" {
   expect out_of_ten(tab, corn.map(field => field.plot.middle()), color => color.r > color.b + 25)
     >= 8
 }
+
+const pear_trunk = vec2(1286, 729)
+const porch_lamp = vec2(1202, 702)
+const wing_roof = vec2(1030, 688)
+
+fn is_grass(color: TestColor) -> Bool { brightness(color) > 85 }
+
+test "the pear tree stands until the thunder comes, and then the house gains a wing" {
+  set_time_limit(10m)
+  tab = open_valley()
+  run(tab, 10s)
+  expect look(tab, porch_lamp).r > 240
+  expect not is_grass(look(tab, pear_trunk)) and not is_golden(look(tab, wing_roof))
+  run(tab, 5s)
+  expect is_grass(look(tab, pear_trunk)) and is_golden(look(tab, wing_roof))
+}

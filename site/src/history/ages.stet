@@ -26,8 +26,8 @@ const later_roofs: [u32; 8] = [
 pub data Age { number: Int, style: Style, walls: Rgb, roofs: Rgb, pitch: F32 = 1 }
 
 pub fn age_in(seed: u32, year: Int) -> Age {
-  number = max(year - first_age_year, 0) / age_years
-  if Style.all.get(number) is some(style) {
+  number = (year - first_age_year).floor_div(age_years)
+  if Style.all.get(max(number, 0)) is some(style) {
     return Age { number, style, walls: srgb(style.walls), roofs: srgb(style.roofs) }
   }
 
@@ -49,6 +49,7 @@ pub data Design {
   roof: Rgb,
   light: Rgb,
   quirk: F32,
+  is_spire: Bool = false,
 }
 
 pub fn Age.design(self, edit rng: Rng, bays: F32, storeys: F32) -> Design {
@@ -62,4 +63,8 @@ pub fn Age.design(self, edit rng: Rng, bays: F32, storeys: F32) -> Design {
     light: srgb(@style.light),
     quirk: between(edit rng, 0, 1),
   }
+}
+
+pub fn Age.spire(self, edit rng: Rng, storeys: F32) -> Design {
+  Design { ..@design(edit rng, 1, storeys), pitch: 1.7, is_spire: true }
 }

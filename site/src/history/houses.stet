@@ -97,16 +97,12 @@ fn Lot.reach(self) -> F32 {
 fn house(edit rng: Rng, lot: Lot, distance: F32, age: Age, year: F32) -> Building {
   storeys = floor(1 + age.style.storeys * saturate(1 - distance) * between(edit rng, 0.4, 1))
   design = if distance < 0.4 and lot.appeal > 0.85 {
-    spire(edit rng, age, storeys + 2)
+    age.spire(edit rng, storeys + 2)
   } else {
     age.design(edit rng, if rng.chance(0.8) { 2 } else { 1 }, storeys)
   }
 
   Building { at: lot.at, life: Life.beginning(edit rng, year), design }
-}
-
-fn spire(edit rng: Rng, age: Age, storeys: F32) -> Design {
-  Design { ..age.design(edit rng, 1, storeys), pitch: 2.2 }
 }
 
 fn Houses.raise_tower(edit self, edit rng: Rng, age: Age, year: F32) {
@@ -115,7 +111,7 @@ fn Houses.raise_tower(edit self, edit rng: Rng, age: Age, year: F32) {
     @fallen.push(tower)
   }
 
-  design = spire(edit rng, age, min(age.style.storeys + 1, 4))
+  design = age.spire(edit rng, min(age.style.storeys + 1, 4))
   @tower = Building { at: hilltop, life: Life.beginning(edit rng, year), design, scale: 13 }
   @age = age.number
 }

@@ -7,6 +7,7 @@ import random { Rng }
 import ./ages { age_in }
 import ./calendar { year_of }
 import ./fields { Fields }
+import ./homestead { Homestead }
 import ./houses { Houses }
 import ./land { Land, doorstep }
 import ./land_use { LandUse }
@@ -20,7 +21,7 @@ import ./woods { Woods }
 const eras_of_prehistory = 14
 const eras_of_people = 7
 
-const garden_radius: F32 = 150
+const garden_radius: F32 = 175
 
 // `era` is the latest that has been written.
 pub type Valley {
@@ -31,6 +32,7 @@ pub type Valley {
   pub readonly towns: List<Town> = [],
   pub readonly lanes: Lanes,
   pub readonly houses: Houses,
+  pub readonly homestead: Homestead = Homestead(),
   pub readonly fields: Fields,
   pub readonly seed: u32,
   lattice: Lattice,
@@ -73,6 +75,8 @@ pub fn Valley.grow(edit self) {
   @houses.build(edit @rng, edit uses, @towns, age, year)
   @fields.farm(edit @rng, edit uses, @towns, year)
   @woods.grow(edit @rng, @land, uses, year)
+  @homestead.rebuild(edit @rng, age, year)
+  @homestead.tend_pear(edit @rng, year)
   @era += 1
 }
 

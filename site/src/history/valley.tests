@@ -14,6 +14,8 @@ fn stages_in(valley: Valley, year: F32) -> List<(F32, F32, F32, F32)> {
 fn lives_in(valley: Valley) -> List<(Life, Vec2)> {
   valley.woods.trees().map(tree => (tree.life, tree.at))
     + valley.houses.buildings().map(building => (building.life, building.at))
+    + valley.homestead.rooms.map(room => (room.building.life, doorstep))
+    + valley.homestead.pears.map(life => (life, doorstep))
     + valley.fields.all().map(field => (field.life, field.plot.middle()))
 }
 
@@ -46,6 +48,8 @@ test "after twenty thousand years the valley is still full, still changing, and 
     year = F32(year_of(era))
     valley.forget_before(era)
     valley.grow()
+    expect valley.homestead.rooms.count(room => room.part == :hall and room.building.life.goes_on())
+      == 1
     trees = valley.woods.trees()
     buildings = valley.houses.buildings()
     expect buildings.size < 2000 and buildings.count(building => building.life.goes_on()) > 10
@@ -77,4 +81,15 @@ test "every street began as a footpath" {
   expect all.all(lane => lane.old_width > 0 or lane.new_width == lanes.footpath_width)
   paths = all.filter(lane => lane.old_width == 0).map(lane => (lane.from, lane.to))
   expect all.any(lane => lane.new_width == lanes.street_width and paths.has((lane.from, lane.to)))
+}
+
+test "the old pear tree is missing from the first flash, and another follows it" {
+  set_time_limit(120s)
+  var valley = Valley(each(1, 2, 3)), standing = List<Int>()
+  for _ in 0..4 {
+    standing.push(valley.homestead.pears.count(life => life.goes_on()))
+    valley.grow()
+  }
+
+  expect standing == [1, 0, 1, 1]
 }

@@ -89,8 +89,7 @@ fn paint_roof(edit brush: Brush, design: Design, at: Vec2, cold: F32) {
     else => 1 - up * 0.4
   }
 
-  is_spire = design.pitch > 2
-  side = abs(at.x) - half * (if is_spire { 1 - up } else { narrowing })
+  side = abs(at.x) - half * (if design.is_spire { 1 - up } else { narrowing })
   edge = if design.style == :dome { ellipse(at, vec2(half - 0.1, height)) } else { side * 0.7 }
   grain = if design.style is :timber | :reed | :dome {
     sin(at.x / (1.3 - up) * 34)

@@ -4,9 +4,11 @@ import browser
 import gpu
 import graphics as g
 import shading { Vec2, black, smoothstep }
-import ../history/land { extent }
+import ../history/land { doorstep, extent }
 import ../world { World }
+import ./brush { above }
 import ./ground
+import ./home
 import ./scene { Scene }
 import ./thunder
 import ./view { View }
@@ -33,7 +35,8 @@ pub fn Painter.paint(edit self, canvas: HTMLCanvasElement, view: View, world: Wo
   frame.render_to_screen(black, (edit pass) => pass.fill(pixel => {
     at = view.point_at(pixel.uv)
     color = present.sample(pixel.uv).rgb() + thunder.light_at(rings.items(), view, at)
-    color * vignette(pixel.uv, at)
+    halo = home.halo(above(view.turn(doorstep), view.turn(at)), time)
+    (color + halo) * vignette(pixel.uv, at)
   }))
 }
 

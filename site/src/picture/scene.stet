@@ -103,8 +103,11 @@ fn Scene.paint_figures(self, edit pass: g.RenderPass, years: YearMap, time: F32)
   pass.draw_quads(
     @figures,
     :premultiplied,
-    figure => figure.quad(@setting_at(figure.at(), years, time)),
-    (pixel, figure) => figure.color_at(@setting_at(figure.at(), years, time), pixel.position_2d()),
+    figure => figure.quad(@setting_at(figure.at(@view), years, time)),
+    (pixel, figure) => figure.color_at(
+      @setting_at(figure.at(@view), years, time),
+      pixel.position_2d(),
+    ),
   )
 }
 

@@ -1,0 +1,61 @@
+// Your house and its pear tree. The house is rebuilt at the start of each age, and gains a wing or
+// a tower in each of that age's other eras. When the pear tree dies, another grows from its stump.
+import random { Rng }
+import ./ages { Age, Design }
+import ./calendar { first_year }
+import ./chance { between }
+import ./houses { Building }
+import ./land { doorstep }
+import ./life { Life, falling_years }
+
+// These are in order from the back to the front.
+pub type Part = tower | wing | hall
+
+pub data Room { part: Part, building: Building }
+
+pub type Homestead {
+  pub readonly rooms: List<Room> = [],
+  pub readonly pears: List<Life> = [Life { born: F32(first_year - 200) }],
+  pear_dies: F32 = F32(first_year),
+  age: Int = -1,
+}
+
+pub fn Homestead.new() -> Homestead { Homestead {} }
+
+pub fn Homestead.rebuild(edit self, edit rng: Rng, age: Age, year: F32) {
+  if age.number != @age {
+    @age = age.number
+    for edit room in @rooms {
+      if room.building.life.goes_on() { room.building.life.falls = year + 1 }
+    }
+
+    storeys = min(age.style.storeys, 2)
+    @add(:hall, age.design(edit rng, 3, storeys), year)
+  } else if @rooms.count(room => room.building.life.goes_on()) == 1 {
+    @add(:wing, age.design(edit rng, 2, 1), year)
+  } else {
+    @add(:tower, age.spire(edit rng, min(age.style.storeys + 1, 3)), year)
+  }
+}
+
+fn Homestead.add(edit self, part: Part, design: Design, year: F32) {
+  scale: F32 = if part == :hall { 38 } else { 32 }
+  life = Life { born: year + falling_years }
+  @rooms.push(Room { part, building: Building { at: doorstep, life, design, scale } })
+}
+
+// An era of bare stump always comes between one pear tree and the next.
+pub fn Homestead.tend_pear(edit self, edit rng: Rng, year: F32) {
+  edit latest = @pears[@pears.size - 1]
+  if latest.goes_on() {
+    if year >= @pear_dies { latest.falls = year + 8 }
+  } else {
+    @pears.push(Life { born: year + between(edit rng, 28, 38) })
+    @pear_dies = year + between(edit rng, 180, 380)
+  }
+}
+
+pub fn Homestead.forget_before(edit self, year: F32) {
+  @rooms.retain(room => room.building.life.fallen(year) < 1)
+  while @pears.size > 1 and @pears[1].born + 100 < year { _ = @pears.remove(0) }
+}
