@@ -39,7 +39,8 @@ view Page(seed: u32? = none) at "/" {
   task play {
     run while @has_gpu == true and @screen is some(canvas)
 
-    var painter = Painter(@world, @sheet)
+    is_gentle = window.match_media("(prefers-reduced-motion: reduce)").matches
+    var painter = Painter(@world, is_gentle)
     var last_frame = (await Window.next_frame()).to_int_clamped()
     loop {
       now = (await Window.next_frame()).to_int_clamped()

@@ -144,3 +144,26 @@ test "the pear tree stands until the thunder comes, and then the house gains a w
   run(tab, 5s)
   expect is_grass(look(tab, pear_trunk)) and is_golden(look(tab, wing_roof))
 }
+
+fn is_silver(color: TestColor) -> Bool {
+  0 <= color.g - color.r <= 12 and 0 <= color.b - color.g <= 20
+}
+
+test "a flash shows in silver the valley that its thunder then delivers" {
+  set_time_limit(10m)
+  (before, after) = (valley_in(0).river.course, valley_in(1).river.course)
+  only_then = apart_from(apart_from(after, before), valley_in(2).river.course)
+  tab = open_valley()
+
+  // The frame in which the bolt strikes has to be drawn, since the plate is exposed then.
+  tab.set_gpu_drawing(true)
+  strike(tab, vec2(800, 900))
+  wait(500ms)
+  expect brightness(look(tab, vec2(800, 900))) > 250
+  expect out_of_ten(tab, before, is_silver) >= 9
+  expect out_of_ten(tab, only_then, color => brightness(color) > 190) >= 8
+  expect brightness(look(tab, pear_trunk)) > 100
+
+  run(tab, 13s)
+  expect out_of_ten(tab, only_then, is_water) >= 8
+}

@@ -3,10 +3,14 @@
 import browser
 import gpu
 import graphics as g
-import shading { Vec2, black, smoothstep }
+import shading { Vec2, black, saturate, smoothstep }
+import ../history/calendar { era_years, year_of }
 import ../history/land { doorstep, extent }
+import ../rules/storm { Storm }
 import ../world { World }
+import ./bolt
 import ./brush { above }
+import ./flash
 import ./ground
 import ./home
 import ./scene { Scene }
@@ -14,34 +18,72 @@ import ./thunder
 import ./view { View }
 import ./years { YearMap, rings_of }
 
-pub type Painter { relief: g.Texture, scene: Scene }
+// `plate` is what the latest flash showed. A gentle painter dims the flashes.
+pub type Painter { relief: g.Texture, scene: Scene? = none, plate: g.Texture, is_gentle: Bool }
 
-pub fn Painter.new(world: World, view: View) -> Painter {
-  relief = ground.relief_of(world.valley.land)
-  Painter { relief, scene: Scene(world.valley, relief, view) }
+pub fn Painter.new(world: World, is_gentle: Bool) -> Painter {
+  Painter {
+    relief: ground.relief_of(world.valley.land),
+    plate: g.create_texture([0], 1),
+    is_gentle,
+  }
 }
 
 pub fn Painter.paint(edit self, canvas: HTMLCanvasElement, view: View, world: World) {
-  if @scene.era != world.valley.era or @scene.view != view {
-    @scene = Scene(world.valley, @relief, view)
+  is_stale = @scene?.era != world.valley.era or @scene?.view != view
+  if is_stale { @scene = Scene(world.valley, @relief, view) }
+  scene = @scene else panic("a missing scene is stale")
+
+  storm = world.storm
+  var frame = g.Frame.new(canvas)
+  years = YearMap.of_present(edit frame, storm)
+  present = scene.paint(edit frame, years, clock_of(storm))
+  if is_stale and storm.strikes.last() is some(strike) {
+    foreseen = YearMap.of_flash(edit frame, strike)
+    @plate = flash.expose(scene.paint(edit frame, foreseen, clock_of(storm)), present)
   }
 
-  // The clock starts over each hour, before an F32 runs out of digits for it.
-  time = F32(world.storm.now % 3_600_000) / 1000
-  var frame = g.Frame.new(canvas)
-  years = YearMap.of_present(edit frame, world.storm)
-  present = @scene.paint(edit frame, years, time)
-  rings = gpu.Buffer.of(rings_of(world.storm))
-  frame.render_to_screen(black, (edit pass) => pass.fill(pixel => {
-    at = view.point_at(pixel.uv)
-    color = present.sample(pixel.uv).rgb() + thunder.light_at(rings.items(), view, at)
-    halo = home.halo(above(view.turn(doorstep), view.turn(at)), time)
-    (color + halo) * vignette(pixel.uv, at)
-  }))
+  frame.render_to_screen(black, (edit pass) => {
+    @paint_storm(edit pass, present, years, view, storm)
+    if storm.strikes.last() is some(strike) and seconds_since_strike(storm) < bolt.lasts_seconds {
+      bolt.draw(edit pass, strike, view, seconds_since_strike(storm))
+    }
+  })
 }
 
-// The picture dims toward its corners, and is dark beyond the ends of the valley.
+// Lays the storm's light over the picture of the present.
+fn Painter.paint_storm(
+  self,
+  edit pass: g.RenderPass,
+  present: g.Texture,
+  years: YearMap,
+  view: View,
+  storm: Storm,
+) {
+  rings = gpu.Buffer.of(rings_of(storm))
+  (time, seconds) = (clock_of(storm), seconds_since_strike(storm))
+  (glare, year_shown) = (flash.glare(seconds, @is_gentle), F32(year_of(storm.newest_era())))
+  plate = @plate
+  pass.fill(pixel => {
+    at = view.point_at(pixel.uv)
+    var color = present.sample(pixel.uv).rgb()
+    color += home.halo(above(view.turn(doorstep), view.turn(at)), time)
+    awaited = saturate((year_shown - years.year(at)) / era_years)
+    color = flash.over(color, plate.load(pixel.column(), pixel.row()), glare, seconds, awaited)
+    (color + thunder.light_at(rings.items(), view, at)) * vignette(pixel.uv, at)
+  })
+}
+
+// This clock, in seconds, starts over each hour, before an F32 runs out of digits for it.
+fn clock_of(storm: Storm) -> F32 { F32(storm.now % 3_600_000) / 1000 }
+
+fn seconds_since_strike(storm: Storm) -> F32 {
+  strike = storm.strikes.last() else return 60
+  F32(storm.now - strike.time) / 1000
+}
+
+// The picture dims toward its corners, and is dark beyond the edges of the valley.
 fn vignette(uv: Vec2, at: Vec2) -> F32 {
-  beyond = max(-at.x, at.x - extent.x)
-  (1 - (uv - 0.5).length_squared() * 0.9) * smoothstep(30, 0, beyond)
+  beyond = (at - extent / 2).abs() - extent / 2
+  (1 - (uv - 0.5).length_squared() * 0.9) * smoothstep(30, 0, max(beyond.x, beyond.y))
 }

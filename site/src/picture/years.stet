@@ -6,7 +6,7 @@ import shading { Vec2, exp, floor, fract, rgba, smoothstep, transparent }
 import ../history/calendar { era_years, year_of }
 import ../history/land { extent, point_of }
 import ../rules/places
-import ../rules/storm { Storm }
+import ../rules/storm { Storm, Strike }
 
 pub const paces_per_second: F32 = 1000 / F32(places.ms_per_pace)
 
@@ -16,7 +16,6 @@ pub const wake: F32 = 120
 // The map has one texel for each square of this many paces.
 const texel = 4
 
-// A ring of thunder. An echo is the part of one that newer thunder has been through already.
 pub data Ring { center: Vec2, radius: F32 }
 
 // The rings that are in the valley, newest first.
@@ -66,6 +65,11 @@ pub fn YearMap.of_present(edit frame: g.Frame, storm: Storm) -> YearMap {
   })
 
   YearMap { texture, base_year: F32(year_of(storm.settled_era)) }
+}
+
+pub fn YearMap.of_flash(edit frame: g.Frame, strike: Strike) -> YearMap {
+  texture = frame.render_to_texture(1, 1, transparent, (edit _pass) => {})
+  YearMap { texture, base_year: F32(year_of(strike.era)) }
 }
 
 pub fn YearMap.year(self, at: Vec2) -> F32 {
