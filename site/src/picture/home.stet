@@ -1,92 +1,50 @@
-// Your porch, and where the parts of the house stand beside it. The porch is the one thing that no
-// age rebuilds. It's drawn in paces, from the middle of its step.
-import shading {
-  Quad, Rgb, Rgba, Vec2, abs, direction, exp, fract, noise, sin, smoothstep, srgb, vec2,
-}
-import ../history/homestead { Room }
-import ./architecture { half_width, oak }
-import ./brush { Brush, above, ink, standing_quad }
-import ./ground { snow }
+// Your house, its porch and the pear tree. They're drawn large, and after the rest of the valley,
+// which keeps their detail out of the shader that thousands of trees share.
+import shading { Quad, Rgba, Vec2, vec2 }
+import ../history/homestead { Homestead, Room }
+import ../history/land { doorstep }
+import ../history/life { Life }
+import ./buildings
+import ./pear
+import ./porch
 import ./setting { Setting }
-import ./shapes { box, ellipse, segment }
+import ./view { View }
 
-pub const lamp = vec2(14, 33)
-pub const lamplight = srgb(0xffb552)
-const boards = srgb(0xa8713f)
-const shingles = srgb(0x5d4a55)
-const shawl = srgb(0x9c2f3a)
-const skin = srgb(0xe8b088)
+pub type Piece = room(Room) | porch | pear(Life)
+
+pub fn pieces_of(homestead: Homestead) -> List<Piece> {
+  var pieces = homestead.rooms.sorted_by(room => Int(room.part)).map(room => Piece.room(room))
+  pieces.push(:porch)
+  for life in homestead.pears { pieces.push(:pear(life)) }
+  pieces
+}
+
+// The point of the valley whose year a piece keeps. The whole house keeps the porch's.
+pub fn Piece.at(self, view: View) -> Vec2 {
+  if self is :pear(_) { doorstep + view.turn(pear.offset) } else { doorstep }
+}
 
 // How far a room's foot is from the porch's, on the sheet.
-pub fn offset_of(room: Room) -> Vec2 {
+fn offset_of(room: Room) -> Vec2 {
   match room.part {
-    :hall => vec2(-29 - half_width(room.building.design) * room.building.scale, 0)
-    :wing => vec2(-146, 0)
-    :tower => vec2(-24, -2)
+    :hall => vec2(-78, 0)
+    :wing => vec2(-154, 0)
+    :tower => vec2(-20, -2)
   }
 }
 
-pub fn quad(setting: Setting) -> Quad { standing_quad(setting.foot, 46, 62) }
-
-pub fn color_at(setting: Setting, point: Vec2) -> Rgba {
-  at = above(setting.foot, point)
-  warmth = exp(-(at - lamp).length() / 17)
-  var brush = Brush { pixel: setting.pixel }
-  brush.fill(
-    box(at - vec2(0, 24), vec2(29, 20)),
-    oak * 1.3 + lamplight * warmth * 1.1,
-    opacity: 0.92,
-  )
-  paint_sitter(edit brush, at - vec2(-11, 6), setting.time)
-  paint_cat(edit brush, at - vec2(13, 6), setting)
-
-  wood = boards * (0.5 + warmth * 1.6)
-  brush.outline(box(vec2(abs(at.x) - 28, at.y - 24), vec2(1.4, 20)), wood)
-  brush.outline(
-    min(box(at - vec2(0, 3.5), vec2(32, 2.5)), box(at - vec2(4, -1), vec2(13, 2))),
-    wood,
-  )
-  slats = shingles.mix(snow, setting.cold) * (0.75 + fract(at.y / 4) * 0.6)
-  brush.outline(max(box(at - vec2(4, 50), vec2(34, 6)), (at.x + at.y - 82) * 0.7), slats)
-  paint_lamp(edit brush, at, setting)
-  brush.color
+pub fn Piece.quad(self, setting: Setting) -> Quad {
+  match self {
+    :room(room) => buildings.quad(room.building, setting.moved(offset_of(room)))
+    :porch => porch.quad(setting)
+    :pear(life) => pear.quad(life, setting)
+  }
 }
 
-// That's you, in the rocking chair.
-fn paint_sitter(edit brush: Brush, upright: Vec2, time: F32) {
-  at = upright.rotate(direction(sin(time * 1.4) * 0.07))
-  rocker = max(abs((at - vec2(0, 24)).length() - 23), max(abs(at.x) - 9, at.y - 9))
-  legs = segment(vec2(abs(at.x), at.y), vec2(5, 2), vec2(4, 8))
-  brush.fill(min(min(rocker, legs), segment(at, vec2(-5, 8), vec2(-9, 25))) - 0.9, ink)
-  lap = min(segment(at, vec2(-2, 10), vec2(7, 10.5)), segment(at, vec2(7, 10.5), vec2(9, 3)))
-  brush.fill(lap - 2, srgb(0x27355c))
-  brush.fill(segment(at, vec2(-2, 11.5), vec2(-3.5, 19)) - 3.5, shawl)
-  brush.fill((at - vec2(-3.8, 26.2)).length() - 3.5, ink)
-  brush.fill((at - vec2(-2.4, 25.2)).length() - 2.6, skin)
-}
-
-// The cat jumps at thunder.
-fn paint_cat(edit brush: Brush, resting: Vec2, setting: Setting) {
-  at = resting - vec2(0, abs(setting.tremor) * 9)
-  body = min(ellipse(at - vec2(0, 3.5), vec2(3.2, 4.2)), (at - vec2(1, 8.6)).length() - 2.4)
-  ears = segment(vec2(abs(at.x - 1), at.y), vec2(1.3, 10), vec2(1.9, 11.8)) - 0.6
-  tail = segment(at, vec2(-2, 1), vec2(-7, 3 + sin(setting.time * 2) * 2)) - 0.7
-  brush.fill(min(body, min(ears, tail)), ink)
-}
-
-// The lamp hangs on a chain, and swings when thunder arrives.
-fn paint_lamp(edit brush: Brush, still: Vec2, setting: Setting) {
-  swing = sin(setting.time * 1.7) * 0.05 + setting.tremor * 0.8
-  at = (still - lamp - vec2(0, 11)).rotate(direction(swing)) + vec2(0, 11)
-  brush.fill(segment(at, vec2(0, 4), vec2(0, 11)) - 0.5, ink)
-  brush.outline(box(at, vec2(1.6, 2.8)) - 1.2, lamplight * 3 + 0.3)
-}
-
-// The lamp's light in the rain, at a point that's measured from the porch's step.
-pub fn halo(at: Vec2, time: F32) -> Rgb {
-  flicker = 0.9 + noise(vec2(time * 5, 0)) * 0.2
-  pool = exp(-((at - vec2(16, -12)) / vec2(62, 24)).length_squared()) * 0.2
-  lamplight * (
-    (exp(-(at - lamp).length() / 13) * 0.4 + exp(-(at - lamp).length() / 60) * 0.1 + pool) * flicker
-  )
+pub fn Piece.color_at(self, setting: Setting, point: Vec2) -> Rgba {
+  match self {
+    :room(room) => buildings.color_at(room.building, setting.moved(offset_of(room)), point)
+    :porch => porch.color_at(setting, point)
+    :pear(life) => pear.color_at(life, setting, point)
+  }
 }

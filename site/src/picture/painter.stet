@@ -12,7 +12,7 @@ import ./bolt
 import ./brush { above }
 import ./flash
 import ./ground
-import ./home
+import ./porch
 import ./scene { Scene }
 import ./thunder
 import ./view { View }
@@ -67,7 +67,7 @@ fn Painter.paint_storm(
   pass.fill(pixel => {
     at = view.point_at(pixel.uv)
     var color = present.sample(pixel.uv).rgb()
-    color += home.halo(above(view.turn(doorstep), view.turn(at)), time)
+    color += porch.halo(above(view.turn(doorstep), view.turn(at)), time)
     awaited = saturate((year_shown - years.year(at)) / era_years)
     color = flash.over(color, plate.load(pixel.column(), pixel.row()), glare, seconds, awaited)
     (color + thunder.light_at(rings.items(), view, at)) * vignette(pixel.uv, at)

@@ -12,6 +12,7 @@ import ./buildings { glow_at, glow_quad }
 import ./farmland
 import ./figures { Figure, figures_of }
 import ./ground
+import ./home { Piece, pieces_of }
 import ./roads
 import ./setting { Setting }
 import ./view { View }
@@ -30,6 +31,7 @@ pub type Scene {
   fields: gpu.Buffer<Field>,
   buildings: gpu.Buffer<Building>,
   figures: gpu.Buffer<Figure>,
+  home: gpu.Buffer<Piece>,
 }
 
 pub fn Scene.new(valley: Valley, relief: g.Texture, view: View) -> Scene {
@@ -44,6 +46,7 @@ pub fn Scene.new(valley: Valley, relief: g.Texture, view: View) -> Scene {
     fields: gpu.Buffer.of(valley.fields.all()),
     buildings: gpu.Buffer.of(valley.houses.buildings()),
     figures: gpu.Buffer.of(figures_of(valley, view)),
+    home: gpu.Buffer.of(pieces_of(valley.homestead)),
   }
 }
 
@@ -61,6 +64,7 @@ pub fn Scene.paint(self, edit frame: g.Frame, years: YearMap, time: F32) -> g.Te
     @paint_ground(edit pass, years)
     @paint_survey(edit pass, survey, years, time)
     @paint_figures(edit pass, years, time)
+    @paint_home(edit pass, years, time)
   })
 }
 
@@ -103,9 +107,18 @@ fn Scene.paint_figures(self, edit pass: g.RenderPass, years: YearMap, time: F32)
   pass.draw_quads(
     @figures,
     :premultiplied,
-    figure => figure.quad(@setting_at(figure.at(@view), years, time)),
-    (pixel, figure) => figure.color_at(
-      @setting_at(figure.at(@view), years, time),
+    figure => figure.quad(@setting_at(figure.at(), years, time)),
+    (pixel, figure) => figure.color_at(@setting_at(figure.at(), years, time), pixel.position_2d()),
+  )
+}
+
+fn Scene.paint_home(self, edit pass: g.RenderPass, years: YearMap, time: F32) {
+  pass.draw_quads(
+    @home,
+    :premultiplied,
+    piece => piece.quad(@setting_at(piece.at(@view), years, time)),
+    (pixel, piece) => piece.color_at(
+      @setting_at(piece.at(@view), years, time),
       pixel.position_2d(),
     ),
   )
