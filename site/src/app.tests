@@ -74,8 +74,9 @@ fn out_of_ten(tab: BrowserTab, points: [Vec2], passes: fn(TestColor) -> Bool) ->
   count
 }
 
+// The clouds dim everything, so these go mostly by hue.
 fn is_water(color: TestColor) -> Bool {
-  color.b > 140 and color.b > color.r + 55 and color.b > color.g + 15
+  color.b > 115 and color.b > color.r + 50 and color.b > color.g + 15
 }
 
 // The points of one course that are well clear of another.
@@ -91,7 +92,7 @@ test "the river moves to its new course when the thunder passes, and not before"
   run(tab, 7s)
   expect out_of_ten(tab, left.filter(at => at.x > 900), is_water) >= 8
   expect out_of_ten(tab, taken.filter(at => at.x > 900), is_water) <= 2
-  run(tab, 12s)
+  run(tab, 11s)
   ponds = after.old_beds.filter(bed => bed.half_width_in(1650) > 0)
   expect out_of_ten(tab, apart_from(left, ponds.map(bed => bed.from)), is_water) == 0
   expect out_of_ten(tab, taken, is_water) >= 8
@@ -101,7 +102,7 @@ test "the river moves to its new course when the thunder passes, and not before"
 
 fn crown_of(tree: Tree) -> Vec2 { tree.at - vec2(1, tree.height * 0.45) }
 
-fn is_golden(color: TestColor) -> Bool { color.r > color.g + 10 and color.r > color.b + 40 }
+fn is_golden(color: TestColor) -> Bool { color.r > color.g + 5 and color.r > color.b + 20 }
 
 test "thunder raises new trees" {
   set_time_limit(10m)
@@ -120,13 +121,19 @@ test "the first screen shows what people have made" {
   tab = open_valley()
   run(tab, 500ms)
   streets = valley.lanes.all.filter(lane => lane.new_width > 6).map(lane => lane.from)
-  expect out_of_ten(tab, streets, color => color.r > 110 and color.b > 110) >= 7
+  expect out_of_ten(tab, streets, color => color.r > 90 and color.b > 110) >= 7
   houses = valley.houses.buildings().filter(building => building.life.goes_on())
   thatch = houses.map(house => house.at - vec2(0, (house.design.storeys + 0.5) * house.scale))
   expect out_of_ten(tab, thatch, is_golden) >= 8
   corn = valley.fields.all().filter(field => field.life.goes_on() and field.crop.r > 0.38)
-  expect out_of_ten(tab, corn.map(field => field.plot.middle()), color => color.r > color.b + 25)
-    >= 8
+  expect out_of_ten(tab, corn.map(field => field.plot.middle()), color => color.r > color.b) >= 8
+
+  // The lawn is smooth, but for the rain that crosses it.
+  lawn = List.filled_by(
+    100,
+    k => brightness(look(tab, vec2(1061 + F32(k % 25) * 2, 761 + F32(k / 25) * 20))),
+  )
+  expect List.filled_by(98, k => lawn[k + 1] - max(lawn[k], lawn[k + 2])).any(rise => rise > 8)
 }
 
 const pear_trunk = vec2(1286, 729)

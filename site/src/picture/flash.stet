@@ -46,6 +46,6 @@ pub fn glare(seconds: F32, is_gentle: Bool) -> F32 {
 pub fn over(present: Rgb, plate: Rgba, glaring: F32, seconds: F32, awaited: F32) -> Rgb {
   future = tarnish.mix(silver, smoothstep(0.1, 0.74, plate.r).pow(1.5))
   lingering = mix(0.55, 1, exp(-seconds / 5)) * awaited
-  haunted = present.mix(future * 0.6, lingering * 0.16).mix(silver, plate.g * lingering * 0.42)
+  haunted = present.mix(future * 0.6, lingering * 0.14).mix(silver, plate.g * lingering * 0.55)
   haunted.mix(future, glaring)
 }

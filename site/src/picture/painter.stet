@@ -3,7 +3,7 @@
 import browser
 import gpu
 import graphics as g
-import shading { Vec2, black, saturate, smoothstep }
+import shading { Rgb, Vec2, black, saturate, smoothstep, vec2 }
 import ../history/calendar { era_years, year_of }
 import ../history/land { doorstep, extent }
 import ../rules/storm { Storm }
@@ -16,6 +16,7 @@ import ./porch
 import ./scene { Scene }
 import ./thunder
 import ./view { View }
+import ./weather
 import ./years { YearMap, rings_of }
 
 // `plate` is what the latest flash showed. A gentle painter dims the flashes.
@@ -44,7 +45,7 @@ pub fn Painter.paint(edit self, canvas: HTMLCanvasElement, view: View, world: Wo
   }
 
   frame.render_to_screen(black, (edit pass) => {
-    @paint_storm(edit pass, present, years, view, storm)
+    @paint_storm(edit pass, present, years, view, world)
     if storm.strikes.last() is some(strike) and seconds_since_strike(storm) < bolt.lasts_seconds {
       bolt.draw(edit pass, strike, view, seconds_since_strike(storm))
     }
@@ -58,20 +59,32 @@ fn Painter.paint_storm(
   present: g.Texture,
   years: YearMap,
   view: View,
-  storm: Storm,
+  world: World,
 ) {
+  (storm, land) = (world.storm, world.valley.land)
   rings = gpu.Buffer.of(rings_of(storm))
   (time, seconds) = (clock_of(storm), seconds_since_strike(storm))
   (glare, year_shown) = (flash.glare(seconds, @is_gentle), F32(year_of(storm.newest_era())))
   plate = @plate
   pass.fill(pixel => {
     at = view.point_at(pixel.uv)
-    var color = present.sample(pixel.uv).rgb()
-    color += porch.halo(above(view.turn(doorstep), view.turn(at)), time)
+
+    // The thunder shakes the picture as it passes.
+    shaken = present.sample(pixel.uv + vec2(0, years.tremor(at) * 3) / view.camera.size).rgb()
+    var color = in_weather(shaken, view, at, land.cold(years.year(at)), time)
     awaited = saturate((year_shown - years.year(at)) / era_years)
     color = flash.over(color, plate.load(pixel.column(), pixel.row()), glare, seconds, awaited)
     (color + thunder.light_at(rings.items(), view, at)) * vignette(pixel.uv, at)
   })
+}
+
+fn in_weather(color: Rgb, view: View, at: Vec2, cold: F32, time: F32) -> Rgb {
+  point = view.turn(at)
+  from_porch = above(view.turn(doorstep), point)
+  near_lamp = smoothstep(250, 30, (from_porch - porch.lamp).length())
+  weather.dusk(color, point, near_lamp, time)
+    + weather.rainfall(view, point, cold, time) * (porch.lamplight * near_lamp * 2 + 1)
+    + porch.halo(from_porch, time)
 }
 
 // This clock, in seconds, starts over each hour, before an F32 runs out of digits for it.
