@@ -6,7 +6,10 @@ import shading { vec2 }
 import ./history/land { place_of }
 import ./picture/painter { Painter }
 import ./picture/view { View }
+import ./sound { BrowserSpeaker, Speaker }
 import ./world { World }
+
+with Speaker = BrowserSpeaker {}
 
 // A hidden tab gets no frames, and the storm waits for it to come back.
 const longest_frame_ms = 500
@@ -44,7 +47,8 @@ view Page(seed: u32? = none) at "/" {
     var last_frame = (await Window.next_frame()).to_int_clamped()
     loop {
       now = (await Window.next_frame()).to_int_clamped()
-      @world.step((now - last_frame).clamp(0, longest_frame_ms))
+      heard = @world.step((now - last_frame).clamp(0, longest_frame_ms))
+      for rumble in heard { Speaker.play(rumble) }
       last_frame = now
       graphics.resize_to_display(canvas)
       @sheet = View(canvas.width, canvas.height)
@@ -58,7 +62,11 @@ view Page(seed: u32? = none) at "/" {
       aria-label="A valley in the rain. Touch it to call down lightning."
       on.mount={@screen = element}
       on.pointerdown={touch(event)}
+      on.pointerup={sound.wake()}
     ></canvas>
+    <button on.click={sound.toggle()}>
+      if sound.is_on { "Mute" } else { "Listen" }
+    </button>
     if @has_gpu == false { <p class="notice">"This page needs WebGPU."</p> }
   </main>
 }

@@ -174,3 +174,33 @@ test "a flash shows in silver the valley that its thunder then delivers" {
   run(tab, 13s)
   expect out_of_ten(tab, only_then, is_water) >= 8
 }
+
+type SilentSpeaker {}
+
+SilentSpeaker is Speaker {
+  fn play(self, _rumble: world.Rumble) {}
+}
+
+test "the rumble sounds nine seconds after the storm strikes its hill"
+    with Speaker = SilentSpeaker {} {
+  set_time_limit(10m)
+  tab = open_valley()
+  tab.set_frame_rate(20)
+  wait(500ms)
+  strike(tab, land.hilltop)
+  wait(8900ms)
+  expect Speaker.play.calls.size == 0
+  wait(200ms)
+  expect Speaker.play.calls.size == 1
+}
+
+test "the first touch turns the sound on, and a button mutes it" {
+  set_time_limit(10m)
+  tab = open_valley()
+  expect tab.is_visible("Listen")
+  strike(tab, land.doorstep)
+  wait(1s)
+  tab.click("Mute")
+  strike(tab, land.doorstep)
+  expect tab.is_visible("Listen")
+}

@@ -1,6 +1,6 @@
 // The world: a storm over a valley, and the bolts that the viewer and the storm itself call down.
 import ./history/valley { Valley }
-import ./rules/places { Place, hill }
+import ./rules/places { Place, hill, paces_between, porch }
 import ./rules/storm { Storm }
 
 const first_bolt_ms = 3000
@@ -24,9 +24,23 @@ pub fn World.call_bolt(edit self, place: Place) {
   if @called.size < most_called { @called.push(place) }
 }
 
-pub fn World.step(edit self, ms: Size) {
-  _ = @storm.roll(ms)
+// Thunder as it's heard on the porch, from a strike this many paces away. An echo brings no years,
+// because newer thunder has brought them already.
+pub data Rumble { paces: Int, is_echo: Bool }
+
+// Returns the thunder that reached the porch in this time.
+pub fn World.step(edit self, ms: Size) -> List<Rumble> {
+  era = @storm.era_at(porch)
+  heard = @storm.roll(ms)
   @storm.settle()
+  @strike_if_due()
+  heard.map(strike => Rumble {
+    paces: paces_between(strike.place, porch),
+    is_echo: strike.era <= era,
+  })
+}
+
+fn World.strike_if_due(edit self) {
   if @called.is_empty() and @storm.now >= @next_bolt { @called.push(hill) }
   if @called.first() is some(place) and @storm.strike(place) {
     _ = @called.remove(0)

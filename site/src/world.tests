@@ -12,3 +12,11 @@ test "touches that come at once strike in turn" {
   expect world.storm.strikes.map(strike => (strike.place.x, strike.time))
     == [(1, 100), (2, 500), (3, 900)]
 }
+
+test "thunder that was overtaken is heard as an echo" {
+  var world = World(1), heard = List<Rumble>()
+  world.call_bolt(hill)
+  world.call_bolt(porch)
+  for _ in 0..100 { heard.append(world.step(100)) }
+  expect heard == [Rumble { paces: 0, is_echo: false }, Rumble { paces: 900, is_echo: true }]
+}
