@@ -39,3 +39,59 @@ button {
 button:hover { background: var(--night); }
 
 .notice { position: fixed; inset: 45% 1rem auto; text-align: center; }
+
+/* The lettering lies over the map, and lets touches through to it. */
+.lettering {
+  position: fixed;
+  inset: 0;
+  overflow: hidden;
+  pointer-events: none;
+  user-select: none;
+  outline: 3px double rgb(243 234 210 / 0.35);
+  outline-offset: -12px;
+}
+
+.town, .ring { position: absolute; transform: translate(-50%, -50%); white-space: nowrap; }
+
+.town {
+  padding: 0 0.5em;
+  font-size: clamp(0.7rem, 1.9vmin, 1.1rem);
+  font-style: italic;
+  letter-spacing: 0.08em;
+  background: rgb(11 19 34 / 0.62);
+}
+
+.ring {
+  padding: 0 0.5em;
+  font-size: clamp(0.65rem, 1.6vmin, 1rem);
+  color: var(--night);
+  background: var(--silver);
+  border-radius: 1em;
+}
+
+header {
+  position: absolute;
+  left: 1.4rem;
+  bottom: 1.4rem;
+  box-sizing: border-box;
+  width: 20.5rem;
+  padding: 0.8rem 1.1rem;
+  background: rgb(11 19 34 / 0.72);
+  border: 1px solid rgb(243 234 210 / 0.45);
+}
+
+h1, header p { margin: 0; }
+h1 { font-size: 0.7rem; font-weight: normal; letter-spacing: 0.2em; text-transform: uppercase; }
+.year { font-size: 2.7rem; line-height: 1.15; color: #ffcf85; }
+.news { font-size: 0.92rem; font-style: italic; }
+header .coming { margin-top: 0.45rem; font-size: 0.88rem; color: var(--silver); }
+
+/* On a small screen the title shrinks to a strip along the bottom, clear of the porch. */
+@media (max-width: 700px), (max-height: 520px) {
+  header { left: 0; bottom: 0; width: 100%; padding: 0.35rem 0.8rem; border-width: 1px 0 0; }
+  h1 { display: none; }
+  .lettering { outline: none; }
+  .year { float: left; margin-right: 0.7rem; font-size: 1.9rem; }
+  .news, header .coming { margin: 0; font-size: 0.75rem; }
+  button { top: 0.6rem; right: 0.6rem; }
+}

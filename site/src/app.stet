@@ -3,9 +3,11 @@ import browser
 import gpu
 import graphics
 import shading { vec2 }
+import ./captions { Captions, Lettering }
 import ./history/land { place_of }
 import ./picture/painter { Painter }
 import ./picture/view { View }
+import ./rules/places { hill }
 import ./sound { BrowserSpeaker, Speaker }
 import ./world { World }
 
@@ -39,6 +41,11 @@ view Page(seed: u32? = none) at "/" {
     @world.call_bolt(place_of(@sheet.point_at(uv)))
   }
 
+  fn strike_hill() {
+    sound.wake()
+    @world.call_bolt(hill)
+  }
+
   task play {
     run while @has_gpu == true and @screen is some(canvas)
 
@@ -59,14 +66,20 @@ view Page(seed: u32? = none) at "/" {
   <main>
     <canvas
       role="img"
-      aria-label="A valley in the rain. Touch it to call down lightning."
+      aria-label="A valley in the rain. Touch it to call down lightning, or press Space to strike the hill."
+      tabindex="0"
+      autofocus
       on.mount={@screen = element}
       on.pointerdown={touch(event)}
       on.pointerup={sound.wake()}
+      on.keydown={if event.key == " " { strike_hill() }}
     ></canvas>
-    <button on.click={sound.toggle()}>
-      if sound.is_on { "Mute" } else { "Listen" }
-    </button>
+    if @has_gpu == true {
+      <Lettering captions={Captions(@world, @sheet)}/>
+      <button on.click={sound.toggle()}>
+        if sound.is_on { "Mute" } else { "Listen" }
+      </button>
+    }
     if @has_gpu == false { <p class="notice">"This page needs WebGPU."</p> }
   </main>
 }

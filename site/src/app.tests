@@ -204,3 +204,37 @@ test "the first touch turns the sound on, and a button mutes it" {
   strike(tab, land.doorstep)
   expect tab.is_visible("Listen")
 }
+
+fn captions_on(tab: BrowserTab) -> List<Text> { tab.texts(css(".year, .coming")) }
+
+test "the captions count down to the thunder, and tell what it brought" {
+  set_time_limit(10m)
+  tab = open_valley()
+  expect captions_on(tab) == ["1600", "Touch anywhere to call down a bolt."]
+  expect tab.texts(css(".news")) == ["The old pear tree is heavy with fruit."]
+  expect tab.texts(css(".town")) == valley_in(0).towns.map(town => town.name)
+
+  strike(tab, land.hilltop)
+  wait(500ms)
+  expect captions_on(tab) == ["1600", "Thunder brings 1650 in 9 seconds."]
+  wait(3s)
+  tab.press_in(css("canvas"), "space")
+  wait(5s)
+  expect tab.texts(css(".ring")) == ["1650", "1700"]
+  expect captions_on(tab) == ["1600", "Thunder brings 1650 in 1 second."]
+
+  wait(1500ms)
+  expect tab.texts(css(".ring, .year")) == ["1700", "1650"]
+  expect tab.has_text(css(".news"), "The pear tree is gone. The house has a new wing.")
+}
+
+test "the valley keeps its year when the GPU is taken away and comes back" {
+  set_time_limit(10m)
+  tab = open_valley()
+  strike(tab, land.doorstep)
+  wait(3s)
+  tab.lose_gpu(missing_for: 1s)
+  run(tab, 5s)
+  expect tab.texts(css(".year")) == ["1650"]
+  expect is_golden(look(tab, wing_roof))
+}

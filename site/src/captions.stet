@@ -1,0 +1,70 @@
+// The words on the map: the year at the porch, what's coming, and the names of towns and rings.
+import shading { Vec2, vec2 }
+import ./history/calendar { year_of }
+import ./history/land { doorstep, place_of, point_of }
+import ./history/news
+import ./picture/view { View }
+import ./rules/places { ms_per_pace, porch }
+import ./rules/storm { Storm }
+import ./world { World }
+
+// `left` and `top` are percentages of the window.
+data Label { key text: Text, left: F64, top: F64 }
+
+pub data Captions { year: Int, news: Text, coming: Text, towns: List<Label>, rings: List<Label> }
+
+pub fn Captions.new(world: World, view: View) -> Captions {
+  era = world.storm.era_at(porch)
+  Captions {
+    year: year_of(era),
+    news: news.of_era(world.valley, era).join(" "),
+    coming: countdown(world.storm),
+    towns: town_labels(world, view),
+    rings: ring_labels(world.storm, view),
+  }
+}
+
+fn countdown(storm: Storm) -> Text {
+  strike = storm.awaited() else return "Touch anywhere to call down a bolt."
+  seconds = max((strike.arrival(porch) - storm.now).ceil_div(1000), 1)
+  "Thunder brings {year_of(strike.era)} in {seconds.with_noun("second", "seconds")}."
+}
+
+fn label_at(text: Str, at: Vec2, view: View) -> Label {
+  percent = view.uv_of(at).to_f64() * 100.0
+  Label { text, left: percent.x, top: percent.y }
+}
+
+// A town is named while it's lived in, by the year at its own middle.
+fn town_labels(world: World, view: View) -> List<Label> {
+  world.valley.towns
+    .filter(town => town.is_lived_in(F32(year_of(world.storm.era_at(place_of(town.at))))))
+    .map(town => label_at(town.name, town.at + view.turn(vec2(0, 34)), view))
+}
+
+// Each ring carries its year toward the porch, for as long as it's more than an echo.
+fn ring_labels(storm: Storm, view: View) -> List<Label> {
+  storm.strikes.filter_map(strike => {
+    to_go = F32(strike.arrival(porch) - storm.now) / F32(ms_per_pace)
+    at = doorstep + (point_of(strike.place) - doorstep).normalize_or_zero() * to_go
+    if to_go < 0 or storm.era_at(place_of(at)) > strike.era { return none }
+    label_at("{year_of(strike.era)}", at, view)
+  })
+}
+
+pub view Lettering(captions: Captions) {
+  <div class="lettering">
+    for k, label in captions.towns key k {
+      <span class="town" style.left="{label.left}%" style.top="{label.top}%">{label.text}</span>
+    }
+    for label in captions.rings {
+      <span class="ring" style.left="{label.left}%" style.top="{label.top}%">{label.text}</span>
+    }
+    <header>
+      <h1>"Thunder Brings the Years"</h1>
+      <p class="year">"{captions.year}"</p>
+      <p class="news" role="status">{captions.news}</p>
+      <p class="coming">{captions.coming}</p>
+    </header>
+  </div>
+}
