@@ -3,6 +3,8 @@ import test_tabs { BrowserTab, TestColor, css, open_blank_tab, open_tab, wait }
 
 import ./history/valley { Valley }
 import ./history/woods { Tree }
+import ./picture/passersby { bird_quad, boat_progress, has_bird, lantern_progress }
+import ./picture/years { Ring }
 
 with test_tabs
 
@@ -237,4 +239,38 @@ test "the valley keeps its year when the GPU is taken away and comes back" {
   run(tab, 5s)
   expect tab.texts(css(".year")) == ["1650"]
   expect is_golden(look(tab, wing_roof))
+}
+
+// Whether most of these points have something small and bright on them, give or take a pixel.
+fn mostly_gleam(tab: BrowserTab, points: [Vec2]) -> Bool {
+  seen = points.filter(is_in_sight)
+  gleaming = seen.count(at => {
+    [vec2(0, 0), vec2(0, -2), vec2(2, 0)].any(step => brightness(look(tab, at + step)) > 135)
+  })
+
+  gleaming * 3 > seen.size * 2
+}
+
+test "boats sail, lanterns travel the lanes, and thunder puts up birds" {
+  set_time_limit(10m)
+  valley = valley_in(0)
+  tab = open_valley()
+  run(tab, 500ms)
+  afloat = valley.river.reaches.filter(reach => boat_progress(reach, 1.5) < 1)
+  sails = afloat.map(reach => {
+    (reach.from + reach.from_drift).mix(reach.to + reach.to_drift, boat_progress(reach, 1.5))
+      - vec2(1, 5)
+  })
+
+  expect mostly_gleam(tab, sails)
+  walked = valley.lanes.all.filter(lane => 0.2 < lantern_progress(lane, 1.5) < 0.8)
+  lanterns = walked.map(lane => lane.from.mix(lane.to, lantern_progress(lane, 1.5)))
+  expect out_of_ten(tab, lanterns, color => color.r > 225) >= 5
+
+  // The storm struck its hill three seconds before this ends.
+  run(tab, 4500ms)
+  rings = [Ring { center: land.hilltop, radius: 300 }]
+  birds =
+    valley.woods.trees().filter(has_bird).map(tree => bird_quad(tree, rings, View(800, 500), 1600))
+  expect mostly_gleam(tab, birds.filter(bird => bird.across.x > 6).map(bird => bird.center))
 }

@@ -16,8 +16,9 @@ const overhang: F32 = 260
 // The river moves at most this many paces in a step.
 const fastest_drift: F32 = 7
 
-// A short piece of the river, which drifts during the step that follows `year`.
-pub data Reach { from: Vec2, to: Vec2, from_drift: Vec2, to_drift: Vec2, year: F32 }
+// A short piece of the river, which drifts during the step that follows `year`. They're numbered
+// from the source down.
+pub data Reach { number: F32, from: Vec2, to: Vec2, from_drift: Vec2, to_drift: Vec2, year: F32 }
 
 // A short piece of a course that the river left in `year`. It holds water for `wet_years` more.
 pub data OldBed { from: Vec2, to: Vec2, year: F32, wet_years: F32 = 0 }
@@ -66,7 +67,14 @@ fn River.wander(edit self, land: Land, year: F32) {
   drifts = drifts_of(@course, land, year)
   for k in 1..@course.size {
     (from, to) = (@course[k - 1], @course[k])
-    @reaches.push(Reach { from, to, from_drift: drifts[k - 1], to_drift: drifts[k], year })
+    @reaches.push(Reach {
+      number: F32(k),
+      from,
+      to,
+      from_drift: drifts[k - 1],
+      to_drift: drifts[k],
+      year,
+    })
   }
 
   for k, drift in drifts { @course[k] += drift }

@@ -45,7 +45,9 @@ pub fn Painter.paint(edit self, canvas: HTMLCanvasElement, view: View, world: Wo
   }
 
   frame.render_to_screen(black, (edit pass) => {
+    pass.camera = view.camera
     @paint_storm(edit pass, present, years, view, world)
+    scene.paint_birds(edit pass, gpu.Buffer.of(rings_of(storm)), years, clock_of(storm))
     if storm.strikes.last() is some(strike) and seconds_since_strike(storm) < bolt.lasts_seconds {
       bolt.draw(edit pass, strike, view, seconds_since_strike(storm))
     }

@@ -8,16 +8,18 @@ import ../history/land { Land }
 import ../history/lanes { Lane }
 import ../history/river { OldBed, Reach }
 import ../history/valley { Valley }
+import ../history/woods { Tree }
 import ./buildings { glow_at, glow_quad }
 import ./farmland
 import ./figures { Figure, figures_of }
 import ./ground
 import ./home { Piece, pieces_of }
+import ./passersby
 import ./roads
 import ./setting { Setting }
 import ./view { View }
 import ./water
-import ./years { YearMap }
+import ./years { Ring, YearMap }
 
 // The valley's history up to `era`, as the GPU has it for one view.
 pub type Scene {
@@ -32,6 +34,7 @@ pub type Scene {
   buildings: gpu.Buffer<Building>,
   figures: gpu.Buffer<Figure>,
   home: gpu.Buffer<Piece>,
+  roosts: gpu.Buffer<Tree>,
 }
 
 pub fn Scene.new(valley: Valley, relief: g.Texture, view: View) -> Scene {
@@ -47,6 +50,7 @@ pub fn Scene.new(valley: Valley, relief: g.Texture, view: View) -> Scene {
     buildings: gpu.Buffer.of(valley.houses.buildings()),
     figures: gpu.Buffer.of(figures_of(valley, view)),
     home: gpu.Buffer.of(pieces_of(valley.homestead)),
+    roosts: gpu.Buffer.of(valley.woods.trees().filter(passersby.has_bird)),
   }
 }
 
@@ -63,6 +67,8 @@ pub fn Scene.paint(self, edit frame: g.Frame, years: YearMap, time: F32) -> g.Te
     pass.camera = @view.camera
     @paint_ground(edit pass, years)
     @paint_survey(edit pass, survey, years, time)
+    passersby.draw_boats(edit pass, @reaches, @view, years, time)
+    passersby.draw_lanterns(edit pass, @lanes, @view, years, time)
     @paint_figures(edit pass, years, time)
     @paint_home(edit pass, years, time)
   })
@@ -122,6 +128,17 @@ fn Scene.paint_home(self, edit pass: g.RenderPass, years: YearMap, time: F32) {
       pixel.position_2d(),
     ),
   )
+}
+
+// Birds belong to the thunder and not to any year, so a flash doesn't foresee them.
+pub fn Scene.paint_birds(
+  self,
+  edit pass: g.RenderPass,
+  rings: gpu.Buffer<Ring>,
+  years: YearMap,
+  time: F32,
+) {
+  passersby.draw_birds(edit pass, @roosts, rings, @view, years, time)
 }
 
 fn Scene.setting_at(self, at: Vec2, years: YearMap, time: F32) -> Setting {
