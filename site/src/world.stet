@@ -17,6 +17,8 @@ pub type World {
   called: List<Place> = [],
   next_bolt: Int = first_bolt_ms,
 }
+  // History has always been written just as far as the latest flash.
+  claim @valley.era == @storm.newest_era()
 
 pub fn World.new(seed: u32) -> World { World { valley: Valley(seed) } }
 
@@ -30,6 +32,9 @@ pub data Rumble { paces: Int, is_echo: Bool }
 
 // Returns the thunder that reached the porch in this time.
 pub fn World.step(edit self, ms: Size) -> List<Rumble> {
+  claim result.size
+    == (old @storm).strikes.count(strike => old @storm.now <= strike.arrival(porch) < @storm.now)
+
   era = @storm.era_at(porch)
   heard = @storm.roll(ms)
   @storm.settle()

@@ -40,6 +40,8 @@ pub type Valley {
 }
 
 pub fn Valley.new(seed: u32) -> Valley {
+  claim result.era == 0
+
   land = Land(seed)
   var rng = random.new(seed)
   woods = Woods(edit rng, land)
@@ -66,6 +68,8 @@ pub fn Valley.new(seed: u32) -> Valley {
 
 // Writes the next fifty years.
 pub fn Valley.grow(edit self) {
+  claim @era == old @era + 1
+
   year = F32(year_of(@era))
   age = age_in(@seed, year_of(@era))
   @river.flow(@land, year)
@@ -95,6 +99,8 @@ fn Valley.reserved_land(self) -> LandUse {
 
 // Drops whatever had vanished by this era.
 pub fn Valley.forget_before(edit self, era: Int) {
+  claim @era == old @era
+
   year = F32(year_of(era))
   @river.forget_before(year)
   @woods.forget_before(year)

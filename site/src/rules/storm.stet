@@ -52,6 +52,8 @@ pub fn Storm.strike(edit self, place: Place) -> Bool {
   claim result == every earlier in old @strikes { @now - earlier.time >= recharge_ms }
   claim if result { @strikes == old @strikes + [bolt] } else { identical(self, old self) }
 
+  claim @now == old @now and @settled_era == old @settled_era
+
   // A flash by itself ages nothing.
   claim every spot: Place { @era_at(spot) == (old self).era_at(spot) }
 
@@ -74,6 +76,16 @@ pub fn Storm.roll(edit self, ms: Size) -> List<Strike> {
   claim every place: Place {
     @era_at(place) == before.era_at(place) or any strike in @strikes {
       crosses(strike, place, before.now, @now) and @era_at(place) == strike.era
+    }
+  }
+
+  // A ring leaves a place exactly as its flash showed it, unless newer thunder has been there too.
+  claim every place: Place {
+    every strike in @strikes {
+      if crosses(strike, place, before.now, @now) {
+        @era_at(place) == strike.era
+          or any newer in @strikes { newer.era > strike.era and newer.arrival(place) < @now }
+      }
     }
   }
 
