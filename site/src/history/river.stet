@@ -144,13 +144,19 @@ fn River.cut_off_loops(edit self, year: F32) {
   while start + shortest_loop < @course.size {
     neck = @course[start]
     beyond = start + shortest_loop
-    if @course[beyond..].find_last_where(at => (at - neck).length() < half_width * 2.4) is some(k) {
+    if @course[beyond..].find_last_where(at => are_touching(at, neck)) is some(k) {
       @old_beds.append(pond_of(@course[start..=beyond + k], year))
       @course.remove_range(start + 1, beyond + k)
     }
 
     start += 1
   }
+}
+
+// This is asked of every pair of points, and the cheap test of x turns most of them away.
+fn are_touching(a: Vec2, b: Vec2) -> Bool {
+  neck_width = half_width * 2.4
+  abs(a.x - b.x) < neck_width and (a - b).length() < neck_width
 }
 
 // A pond silts up from its two ends, so it shrinks to a crescent.

@@ -108,4 +108,5 @@ pub fn Valley.forget_before(edit self, era: Int) {
   @lanes.forget_before(year)
   @houses.forget_before(year)
   @fields.forget_before(year)
+  @homestead.forget_before(year)
 }

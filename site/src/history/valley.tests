@@ -50,6 +50,9 @@ test "after twenty thousand years the valley is still full, still changing, and 
     valley.grow()
     expect valley.homestead.rooms.count(room => room.part == :hall and room.building.life.goes_on())
       == 1
+    expect valley.homestead.rooms.size <= 4 and valley.homestead.pears.size <= 2
+    expect valley.fields.all().size < 1000
+    expect valley.river.reaches.size + valley.river.old_beds.size < 20_000
     trees = valley.woods.trees()
     buildings = valley.houses.buildings()
     expect buildings.size < 2000 and buildings.count(building => building.life.goes_on()) > 10
@@ -92,4 +95,18 @@ test "the old pear tree is missing from the first flash, and another follows it"
   }
 
   expect standing == [1, 0, 1, 1]
+}
+
+fn standing_in(valley: Valley, year: F32) -> List<(Life, Vec2)> {
+  lives_in(valley).filter(((life, _)) => life.born < year and life.fallen(year) < 1)
+}
+
+test "forgetting keeps all that stands in the oldest year on the map" {
+  set_time_limit(120s)
+  var valley = Valley(1)
+  for _ in 0..8 { valley.grow() }
+  standing = standing_in(valley, 1750)
+  valley.forget_before(3)
+  expect standing_in(valley, 1750) == standing
+  expect valley.river.reaches[0].year == 1740 and valley.lanes.all[0].year == 1700
 }
