@@ -76,7 +76,8 @@ header {
   box-sizing: border-box;
   width: 20.5rem;
   padding: 0.8rem 1.1rem;
-  background: rgb(11 19 34 / 0.72);
+  background: rgb(11 19 34 / 0.78);
+  backdrop-filter: blur(5px);
   border: 1px solid rgb(243 234 210 / 0.45);
 }
 

@@ -1,6 +1,7 @@
 import shading { Vec2 }
 import test_tabs { BrowserTab, TestColor, css, open_blank_tab, open_tab, wait }
 
+import ./history/calendar { year_of }
 import ./history/valley { Valley }
 import ./history/woods { Tree }
 import ./picture/passersby { bird_quad, boat_progress, has_bird, lantern_progress }
@@ -173,7 +174,12 @@ test "a flash shows in silver the valley that its thunder then delivers" {
   expect out_of_ten(tab, only_then, color => brightness(color) > 190) >= 8
   expect brightness(look(tab, pear_trunk)) > 100
 
-  run(tab, 13s)
+  // The afterimage outlines a wing that the house hasn't got yet.
+  run(tab, 2500ms)
+  wall = List.filled_by(25, k => brightness(look(tab, vec2(995 + F32(k) * 2, 718))))
+  expect wall.count(level => level > wall[0] + 30) >= 3
+
+  run(tab, 10s)
   expect out_of_ten(tab, only_then, is_water) >= 8
 }
 
@@ -273,4 +279,38 @@ test "boats sail, lanterns travel the lanes, and thunder puts up birds" {
   birds =
     valley.woods.trees().filter(has_bird).map(tree => bird_quad(tree, rings, View(800, 500), 1600))
   expect mostly_gleam(tab, birds.filter(bird => bird.across.x > 6).map(bird => bird.center))
+}
+
+test "a tall window turns the valley, and the house stays upright" {
+  set_time_limit(10m)
+  tab = open_valley()
+  tab.resize(500, 800)
+  run(tab, 500ms)
+  expect look(tab, vec2(749, 1155)).r > 240
+  turned = valley_in(0).river.course.map(at => vec2(at.y, at.x))
+  expect out_of_ten(tab, turned, is_water) >= 8
+}
+
+fn is_snow(color: TestColor) -> Bool { color.r > 100 and color.b > color.g > color.r }
+
+test "centuries on, the valley has ruins, and snow lies on the hill" {
+  set_time_limit(10m)
+  var valley = Valley(1)
+  while valley.land.cold(F32(year_of(valley.era))) < 0.9 { valley.grow() }
+  tab = open_valley()
+  tab.resize(160, 100)
+  for _ in 0..valley.era {
+    tab.press_in(css("canvas"), "space")
+    wait(500ms)
+  }
+
+  tab.resize(800, 500)
+  run(tab, 15s)
+  year = year_of(valley.era)
+  expect tab.texts(css(".year")) == ["{year}"]
+  expect is_snow(look(tab, land.hilltop - 40))
+  ruins = valley.houses.buildings()
+    .filter(building => building.leaves_ruin and building.life.falls > F32(year - 50))
+  expect out_of_ten(tab, ruins.map(ruin => ruin.at - vec2(0, 2)), color => color.b < color.g + 12)
+    >= 6
 }

@@ -41,11 +41,11 @@ pub fn remoteness(towns: [Town], at: Vec2, year: F32) -> F32 {
   least
 }
 
-// Whenever no town is young, a new one is founded, so the valley is never empty.
+// Settlers are likelier to come to an empty valley, and always do when no town is young.
 pub fn settle(edit towns: List<Town>, edit rng: Rng, lattice: Lattice, year: F32) {
   is_needed = not towns.any(town => town.progress(year) < 0.3)
-  has_room = towns.count(town => town.is_lived_in(year)) < 4
-  if not (is_needed or (has_room and rng.chance(0.25))) { return }
+  room = max(4 - towns.count(town => town.is_lived_in(year)), 0)
+  if not (is_needed or rng.chance(F64(room) * 0.2)) { return }
 
   sites = List.filled_by(7, _ => vec2(between(edit rng, 150, 1450), between(edit rng, 130, 870)))
   best = sites.max_by(site => appeal(site, towns, year)) else panic("there are seven sites")

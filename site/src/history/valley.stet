@@ -93,7 +93,7 @@ fn Valley.reserved_land(self) -> LandUse {
     if bed.half_width_in(year) > 0 { uses.take_up(bed.from, bed.half_width_in(year) + 6, :water) }
   }
 
-  uses.take_up(doorstep, garden_radius, :garden)
+  uses.take_up(doorstep - 20, garden_radius, :garden)
   uses
 }
 

@@ -7,7 +7,7 @@ import ./setting { Setting }
 import ./shapes { hash }
 
 const building_years: F32 = 15
-const old_stone = srgb(0x9aa39c)
+const old_stone = srgb(0xc4c8bc)
 const moss = srgb(0x4f7a5c)
 
 // How much of its height a building has, from 0 to 1.
@@ -46,9 +46,10 @@ pub fn color_at(building: Building, setting: Setting, point: Vec2) -> Rgba {
 
 fn paint_ruin(edit brush: Brush, building: Building, at: Vec2, left: F32) {
   jagged = hash(vec2(floor(at.x * 2.6) * 11, building.design.quirk * 300))
-  top = (jagged * 1.3 + 0.2) * left
+  top = (jagged * 1.5 + 0.3) * (0.3 + left * 0.7)
   wall = max(abs(at.x) - half_width(building.design) * (0.4 + left * 0.6), max(at.y - top, -at.y))
   brush.outline(wall, moss.mix(old_stone, left) * (0.7 + jagged * 0.3))
+  brush.color *= smoothstep(0.1, 0.45, left)
 }
 
 pub fn glow_quad(building: Building, setting: Setting) -> Quad {

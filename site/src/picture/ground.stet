@@ -8,11 +8,11 @@ import ./view { View }
 
 // The two lists have different lengths, so a pair of tints comes round only every 35 eras.
 const meadows: [Rgb; 5] = [
-  srgb(0x3f7a62), srgb(0x6f8a4c), srgb(0x35737a), srgb(0x8c8350), srgb(0x4d8554),
+  srgb(0x3f7a62), srgb(0x6f8a4c), srgb(0x3a7a72), srgb(0x969458), srgb(0x4d8554),
 ]
 
 const moors: [Rgb; 7] = [
-  srgb(0x64806e), srgb(0xa08d5c), srgb(0x71699a), srgb(0xa3745a), srgb(0x5b8794), srgb(0x93688a),
+  srgb(0x64806e), srgb(0xa08d5c), srgb(0x71699a), srgb(0xa3745a), srgb(0x5b8794), srgb(0x8f6f88),
   srgb(0x8b9560),
 ]
 

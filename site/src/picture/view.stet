@@ -6,7 +6,7 @@ import ../history/land { extent }
 
 // Whatever the window's shape, it shows at least this many paces of the valley.
 const least_length = 1200
-const least_breadth = 640
+const least_breadth = 700
 
 // `pixel` is a pixel's size in paces.
 pub data View { camera: Camera2d, is_tall: Bool, pixel: F32 }
@@ -18,7 +18,11 @@ pub fn View.new(width: Int, height: Int) -> View {
   size = vec2(F32(width), F32(height)) * pixel
   is_tall = height > width
   sheet = if is_tall { vec2(extent.y, extent.x) } else { extent }
-  View { camera: Camera2d { top_left: (sheet - size) / 2, size }, is_tall, pixel }
+  var top_left = (sheet - size) / 2
+
+  // A narrow window leans toward the porch's side, to leave room for the pear tree.
+  if is_tall { top_left.x += top_left.x.clamp(0, 60) }
+  View { camera: Camera2d { top_left, size }, is_tall, pixel }
 }
 
 // Takes a point from the valley to the sheet, or back again.

@@ -4,8 +4,8 @@ import shading { Rgb, Vec2, abs, floor, fract, noise, rgb, sin, smoothstep, vec2
 import ./shapes { hash }
 import ./view { View }
 
-const under_cloud = rgb(0.27, 0.33, 0.52)
-const between_clouds = rgb(0.78, 0.76, 0.84)
+const under_cloud = rgb(0.36, 0.43, 0.62)
+const between_clouds = rgb(0.92, 0.89, 0.92)
 const mist = rgb(0.1, 0.13, 0.22)
 const rainlight = rgb(0.6, 0.72, 0.9)
 

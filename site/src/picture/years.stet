@@ -8,8 +8,6 @@ import ../history/land { extent, point_of }
 import ../rules/places
 import ../rules/storm { Storm, Strike }
 
-pub const paces_per_second: F32 = 1000 / F32(places.ms_per_pace)
-
 // Behind a ring, the fifty years play out over this many paces.
 pub const wake: F32 = 120
 
