@@ -74,8 +74,8 @@ header {
   left: 1.4rem;
   bottom: 1.4rem;
   box-sizing: border-box;
-  width: 20.5rem;
-  padding: 0.8rem 1.1rem;
+  width: 18rem;
+  padding: 0.65rem 0.9rem;
   background: rgb(11 19 34 / 0.78);
   backdrop-filter: blur(5px);
   border: 1px solid rgb(243 234 210 / 0.45);
@@ -83,8 +83,8 @@ header {
 
 h1, header p { margin: 0; }
 h1 { font-size: 0.7rem; font-weight: normal; letter-spacing: 0.2em; text-transform: uppercase; }
-.year { font-size: 2.7rem; line-height: 1.15; color: #ffcf85; }
-.news { font-size: 0.92rem; font-style: italic; }
+.year { font-size: 2.2rem; line-height: 1.15; color: #ffcf85; }
+.news { font-size: 0.88rem; font-style: italic; }
 header .coming { margin-top: 0.45rem; font-size: 0.88rem; color: var(--silver); }
 
 /* On a small screen the title shrinks to a strip along the bottom, clear of the porch. */
