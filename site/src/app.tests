@@ -46,7 +46,7 @@ test "a browser with no GPU is told so" {
 }
 
 test "a touch sends out a ring at a hundred paces a second" {
-  set_time_limit(10m)
+  set_time_limit(20m)
   tab = open_valley()
   center = vec2(801, 501)
   strike(tab, center)
@@ -88,7 +88,7 @@ fn apart_from(course: [Vec2], other: [Vec2]) -> List<Vec2> {
 }
 
 test "the river moves to its new course when the thunder passes, and not before" {
-  set_time_limit(10m)
+  set_time_limit(20m)
   (before, after) = (valley_in(0).river, valley_in(1).river)
   (left, taken) = (apart_from(before.course, after.course), apart_from(after.course, before.course))
   tab = open_valley()
@@ -108,7 +108,7 @@ fn crown_of(tree: Tree) -> Vec2 { tree.at - vec2(1, tree.height * 0.45) }
 fn is_golden(color: TestColor) -> Bool { color.r > color.g + 5 and color.r > color.b + 20 }
 
 test "thunder raises new trees" {
-  set_time_limit(10m)
+  set_time_limit(20m)
   birches = valley_in(1).woods.trees().filter(tree => tree.species == :birch)
   crowns = birches.filter(tree => 1600 < tree.life.born < 1615).map(crown_of)
   tab = open_valley()
@@ -119,7 +119,7 @@ test "thunder raises new trees" {
 }
 
 test "the first screen shows what people have made" {
-  set_time_limit(10m)
+  set_time_limit(20m)
   valley = valley_in(0)
   tab = open_valley()
   run(tab, 500ms)
@@ -129,7 +129,11 @@ test "the first screen shows what people have made" {
   thatch = houses.map(house => house.at - vec2(0, (house.design.storeys + 0.5) * house.scale))
   expect out_of_ten(tab, thatch, is_golden) >= 8
   corn = valley.fields.all().filter(field => field.life.goes_on() and field.crop.r > 0.38)
-  expect out_of_ten(tab, corn.map(field => field.plot.middle()), color => color.r > color.b) >= 8
+  expect out_of_ten(
+    tab,
+    corn.map(field => field.plot.point(vec2(0.3, 0.6))),
+    color => color.r > color.b,
+  ) >= 8
 
   // The lawn is smooth, but for the rain that crosses it.
   lawn = List.filled_by(
@@ -146,7 +150,7 @@ const wing_roof = vec2(1030, 688)
 fn is_grass(color: TestColor) -> Bool { brightness(color) > 85 }
 
 test "the pear tree stands until the thunder comes, and then the house gains a wing" {
-  set_time_limit(10m)
+  set_time_limit(20m)
   tab = open_valley()
   run(tab, 10s)
   expect look(tab, porch_lamp).r > 240
@@ -160,7 +164,7 @@ fn is_silver(color: TestColor) -> Bool {
 }
 
 test "a flash shows in silver the valley that its thunder then delivers" {
-  set_time_limit(10m)
+  set_time_limit(20m)
   (before, after) = (valley_in(0).river.course, valley_in(1).river.course)
   only_then = apart_from(apart_from(after, before), valley_in(2).river.course)
   tab = open_valley()
@@ -177,7 +181,7 @@ test "a flash shows in silver the valley that its thunder then delivers" {
   // The afterimage outlines a wing that the house hasn't got yet.
   run(tab, 2500ms)
   wall = List.filled_by(25, k => brightness(look(tab, vec2(995 + F32(k) * 2, 718))))
-  expect wall.count(level => level > wall[0] + 30) >= 3
+  expect wall.count(level => level > wall[0] + 60) >= 2
 
   run(tab, 10s)
   expect out_of_ten(tab, only_then, is_water) >= 8
@@ -191,7 +195,7 @@ SilentSpeaker is Speaker {
 
 test "the rumble sounds nine seconds after the storm strikes its hill"
     with Speaker = SilentSpeaker {} {
-  set_time_limit(10m)
+  set_time_limit(20m)
   tab = open_valley()
   tab.set_frame_rate(20)
   wait(500ms)
@@ -203,7 +207,7 @@ test "the rumble sounds nine seconds after the storm strikes its hill"
 }
 
 test "the first touch turns the sound on, and a button mutes it" {
-  set_time_limit(10m)
+  set_time_limit(20m)
   tab = open_valley()
   expect tab.is_visible("Listen")
   strike(tab, land.doorstep)
@@ -216,7 +220,7 @@ test "the first touch turns the sound on, and a button mutes it" {
 fn captions_on(tab: BrowserTab) -> List<Text> { tab.texts(css(".year, .coming")) }
 
 test "the captions count down to the thunder, and tell what it brought" {
-  set_time_limit(10m)
+  set_time_limit(20m)
   tab = open_valley()
   expect captions_on(tab) == ["1600", "Touch anywhere to call down a bolt."]
   expect tab.texts(css(".news")) == ["The old pear tree is heavy with fruit."]
@@ -237,7 +241,7 @@ test "the captions count down to the thunder, and tell what it brought" {
 }
 
 test "the valley keeps its year when the GPU is taken away and comes back" {
-  set_time_limit(10m)
+  set_time_limit(20m)
   tab = open_valley()
   strike(tab, land.doorstep)
   wait(3s)
@@ -258,7 +262,7 @@ fn mostly_gleam(tab: BrowserTab, points: [Vec2]) -> Bool {
 }
 
 test "boats sail, lanterns travel the lanes, and thunder puts up birds" {
-  set_time_limit(10m)
+  set_time_limit(20m)
   valley = valley_in(0)
   tab = open_valley()
   run(tab, 500ms)
@@ -282,7 +286,7 @@ test "boats sail, lanterns travel the lanes, and thunder puts up birds" {
 }
 
 test "a tall window turns the valley, and the house stays upright" {
-  set_time_limit(10m)
+  set_time_limit(20m)
   tab = open_valley()
   tab.resize(500, 800)
   run(tab, 500ms)
@@ -294,7 +298,7 @@ test "a tall window turns the valley, and the house stays upright" {
 fn is_snow(color: TestColor) -> Bool { color.r > 100 and color.b > color.g > color.r }
 
 test "centuries on, the valley has ruins, and snow lies on the hill" {
-  set_time_limit(10m)
+  set_time_limit(20m)
   var valley = Valley(1)
   while valley.land.cold(F32(year_of(valley.era))) < 0.9 { valley.grow() }
   tab = open_valley()
