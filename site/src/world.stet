@@ -1,7 +1,7 @@
 // The world: a storm over a valley, and the bolts that the viewer and the storm itself call down.
 import ./history/valley { Valley }
 import ./rules/places { Place, hill, paces_between, porch }
-import ./rules/storm { Storm }
+import ./rules/storm { Storm, ages_by_thunder, crosses, recharge_ms }
 
 const first_bolt_ms = 3000
 
@@ -19,10 +19,16 @@ pub type World {
 }
   // History has always been written just as far as the latest flash.
   claim @valley.era == @storm.newest_era()
+  // The storm's own bolt waits out its patience after the last, and is never further off than that.
+  claim every strike in @storm.strikes { @next_bolt >= strike.time + patience_ms }
+  claim @next_bolt <= @storm.now + patience_ms
 
 pub fn World.new(seed: u32) -> World { World { valley: Valley(seed) } }
 
 pub fn World.call_bolt(edit self, place: Place) {
+  claim identical(self, World { ..old self, called: @called })
+  claim @called == if old @called.size < most_called { old @called + [place] } else { old @called }
+
   if @called.size < most_called { @called.push(place) }
 }
 
@@ -30,19 +36,57 @@ pub fn World.call_bolt(edit self, place: Place) {
 // because newer thunder has brought them already.
 pub data Rumble { paces: Int, is_echo: Bool }
 
-// Returns the thunder that reached the porch in this time.
+// Lets time pass, and returns the thunder that reached the porch meanwhile.
 pub fn World.step(edit self, ms: Size) -> List<Rumble> {
-  claim result.size
-    == (old @storm).strikes.count(strike => old @storm.now <= strike.arrival(porch) < @storm.now)
+  spec before = old @storm
+  spec now = before.now + ms
+  claim @storm.now == now
+  claim every place: Place { ages_by_thunder(place, before, @storm) }
 
-  era = @storm.era_at(porch)
+  // Each ring rumbles as it touches the porch, and is an echo if a newer one got there no later.
+  spec touching = before.strikes.filter(strike => crosses(strike, porch, before.now, now))
+  claim result.size == touching.size
+  claim every k, strike in touching {
+    result[k].paces == paces_between(strike.place, porch)
+      and result[k].is_echo == any newer in before.strikes {
+        newer.time > strike.time and newer.arrival(porch) <= strike.arrival(porch)
+      }
+  }
+
+  // The porch never ages without a full rumble, and a full rumble never comes for nothing.
+  claim (@storm.era_at(porch) > before.era_at(porch)) == any rumble in result { not rumble.is_echo }
+
+  // No ring is moved or dropped while it has somewhere to go, and none starts in the past.
+  claim every strike in before.strikes {
+    @storm.strikes.has(strike) or every place: Place { strike.arrival(place) < now }
+  }
+
+  claim every strike in @storm.strikes { before.strikes.has(strike) or strike.time == now }
+
+  // The oldest touch gets its bolt as soon as the storm can strike. With no touch, the hill does
+  // when its time comes.
+  spec is_due = not (old @called).is_empty() or now >= old @next_bolt
+  spec is_charged = every strike in before.strikes { now - strike.time >= recharge_ms }
+  claim if is_due and is_charged {
+    @storm.newest_era() == before.newest_era() + 1
+      and @storm.strikes.last()?.place == ((old @called).first() else hill)
+      and @called == (old @called)[min(1, old @called.size)..]
+  } else {
+    @storm.newest_era() == before.newest_era() and @called == old @called
+  }
+
   heard = @storm.roll(ms)
-  @storm.settle()
-  @strike_if_due()
-  heard.map(strike => Rumble {
+  rumbles = heard.map(strike => Rumble {
     paces: paces_between(strike.place, porch),
-    is_echo: strike.era <= era,
+    is_echo: @storm.is_overtaken(strike),
   })
+
+  prove (any rumble in rumbles { not rumble.is_echo })
+    == any strike in heard { not @storm.is_overtaken(strike) }
+  @storm.settle()
+  prove is_charged == every strike in @storm.strikes { now - strike.time >= recharge_ms }
+  @strike_if_due()
+  rumbles
 }
 
 fn World.strike_if_due(edit self) {

@@ -20,3 +20,20 @@ test "thunder that was overtaken is heard as an echo" {
   for _ in 0..100 { heard.append(world.step(100)) }
   expect heard == [Rumble { paces: 0, is_echo: false }, Rumble { paces: 900, is_echo: true }]
 }
+
+// The second bolt falls 400 ms after the first, whose thunder takes 1,000 ms to come.
+test "which rumble is the echo doesn't depend on where the frames fall" {
+  (paces, expected) = each(
+    (59, [(59, false), (100, true)]),
+    (60, [(60, false), (100, true)]),
+    (61, [(61, false), (100, false)]),
+  )
+  frame_ms = each(1, 16, 500)
+  var world = World(1), heard = List<Rumble>()
+  world.call_bolt(Place { x: porch.x - 100, y: porch.y })
+  world.call_bolt(Place { x: porch.x + paces, y: porch.y })
+  _ = world.step(0)
+  _ = world.step(400)
+  while world.storm.now < 2000 { heard.append(world.step(frame_ms)) }
+  expect heard.map(rumble => (rumble.paces, rumble.is_echo)).sorted() == expected
+}

@@ -27,7 +27,9 @@ pub type Storm {
   pub readonly strikes: List<Strike> = [],
 }
   claim every k, strike in @strikes { strike.era == @settled_era + k + 1 and strike.time <= @now }
-  claim every k in 1..@strikes.size { @strikes[k].time - @strikes[k - 1].time >= recharge_ms }
+  claim every later in 0..@strikes.size {
+    every k in 0..later { @strikes[later].time - @strikes[k].time >= recharge_ms }
+  }
 
 pub fn Storm.new() -> Storm { Storm {} }
 
@@ -62,8 +64,23 @@ pub fn Storm.strike(edit self, place: Place) -> Bool {
   true
 }
 
-spec fn crosses(strike: Strike, place: Place, from: Int, to: Int) -> Bool {
+pub spec fn crosses(strike: Strike, place: Place, from: Int, to: Int) -> Bool {
   from <= strike.arrival(place) < to
+}
+
+// How a place may age between two moments of a storm: only as a ring crosses it, only to that
+// ring's era, at least as far as each ring that crossed it, and never backward.
+pub spec fn ages_by_thunder(place: Place, before: Storm, after: Storm) -> Bool {
+  (was, era) = (before.era_at(place), after.era_at(place))
+  is_explained = era == was or any strike in before.strikes {
+    crosses(strike, place, before.now, after.now) and era == strike.era
+  }
+
+  is_delivered = every strike in before.strikes {
+    if crosses(strike, place, before.now, after.now) { era >= strike.era }
+  }
+
+  is_explained and is_delivered and era >= was
 }
 
 // Lets time pass, and returns the strikes whose thunder touched the porch meanwhile.
@@ -98,6 +115,10 @@ pub fn Storm.roll(edit self, ms: Size) -> List<Strike> {
 
   claim every place: Place { @era_at(place) >= before.era_at(place) }
 
+  // The porch ages just when it hears thunder that nothing has overtaken.
+  claim (@era_at(porch) > before.era_at(porch))
+    == any strike in result { not @is_overtaken(strike) }
+
   from = @now
   @now += ms
   @strikes.filter(strike => from <= strike.arrival(porch) < @now)
@@ -119,8 +140,25 @@ pub fn Storm.settle(edit self) {
   @settled_era += 1
 }
 
+// Whether newer thunder reaches the porch before this strike's does, or along with it.
+pub fn Storm.is_overtaken(self, strike: Strike) -> Bool {
+  @strikes.any(newer => newer.era > strike.era and newer.arrival(porch) <= strike.arrival(porch))
+}
+
 // The next thunder that will change anything at the porch.
 pub fn Storm.awaited(self) -> Strike? {
+  claim (result is none) == (@era_at(porch) == @newest_era())
+
+  // It's still to come, it won't be an echo, and all that comes sooner will be.
+  claim if result is some(next) {
+    @strikes.has(next)
+      and next.arrival(porch) >= @now
+      and not @is_overtaken(next)
+      and every strike in @strikes {
+        if crosses(strike, porch, @now, next.arrival(porch)) { @is_overtaken(strike) }
+      }
+  }
+
   era = @era_at(porch)
   @strikes.filter(strike => strike.era > era).min_by(strike => (strike.arrival(porch), -strike.era))
 }
