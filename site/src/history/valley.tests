@@ -1,4 +1,5 @@
 import shading { Vec2 }
+import ../looks { expect_same_look }
 import ./life { Life }
 
 // All that a drawing can learn from a life in one year, or none if there's nothing to draw.
@@ -31,6 +32,20 @@ test "writing later eras changes nothing in a year that a flash has shown" {
     expect valley.river.reaches.filter(reach => reach.year < year) == shown.river.reaches
     expect valley.river.old_beds.filter(bed => bed.year < year) == shown.river.old_beds
     expect valley.lanes.all.filter(lane => lane.year < year) == shown.lanes.all
+  }
+}
+
+test "an era looks as its flash showed it, whatever is written or forgotten since" {
+  set_time_limit(10m)
+  var valley = Valley(u32(each(0..10))), flashes = List<Valley>()
+  for _ in 0..30 {
+    flashes.push(valley)
+    valley.grow()
+  }
+
+  for shown in flashes {
+    valley.forget_before(shown.era)
+    expect_same_look(valley, shown, shown.era)
   }
 }
 

@@ -1,6 +1,6 @@
 // A field, with its furrows and the hedge around it.
 import shading { Quad, Rgba, Vec2, direction, fract, sin, srgb }
-import ../history/fields { Field }
+import ../history/fields { Field, Fields }
 import ./brush { Brush }
 import ./ground { snow }
 import ./roads { winding }
@@ -8,6 +8,11 @@ import ./view { View }
 
 const hedge = srgb(0x1f4a40)
 const furrow_spacing: F32 = 5
+
+// Neighbors share a hedge, so they're painted in an order that no later era can change.
+pub fn in_order(fields: Fields) -> List<Field> {
+  fields.all().sorted_by(field => (field.plot.a.y, field.plot.a.x))
+}
 
 pub fn quad(field: Field, view: View, year: F32) -> Quad {
   is_near_its_time = field.life.born - 100 < year < field.life.falls + 100

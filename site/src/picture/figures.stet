@@ -14,7 +14,13 @@ pub type Figure = tree(Tree) | building(Building)
 pub fn figures_of(valley: Valley, view: View) -> List<Figure> {
   var figures = valley.woods.trees().map(tree => Figure.tree(tree))
   for building in valley.houses.buildings() { figures.push(:building(building)) }
-  figures.sort_by(figure => view.turn(figure.at()).y)
+
+  // Two that are level go from left to right, so that no later era can swap them.
+  figures.sort_by(figure => {
+    foot = view.turn(figure.at())
+    (foot.y, foot.x)
+  })
+
   figures
 }
 

@@ -46,7 +46,7 @@ pub fn Scene.new(valley: Valley, relief: g.Texture, view: View) -> Scene {
     reaches: gpu.Buffer.of(valley.river.reaches),
     old_beds: gpu.Buffer.of(valley.river.old_beds),
     lanes: gpu.Buffer.of(valley.lanes.all),
-    fields: gpu.Buffer.of(valley.fields.all()),
+    fields: gpu.Buffer.of(farmland.in_order(valley.fields)),
     buildings: gpu.Buffer.of(valley.houses.buildings()),
     figures: gpu.Buffer.of(figures_of(valley, view)),
     home: gpu.Buffer.of(pieces_of(valley.homestead)),

@@ -1,0 +1,85 @@
+// How a valley looks in one era, for tests that compare two histories. Whatever can be painted
+// without a GPU is painted by the picture's own code, so this misses nothing that the painter
+// reads.
+import shading { Quad, Rgba, Vec2, vec2 }
+import ./history/calendar { era_years, year_of }
+import ./history/lanes { Lane }
+import ./history/news
+import ./history/river { OldBed, Reach }
+import ./history/towns { Town }
+import ./history/valley { Valley }
+import ./picture/farmland
+import ./picture/figures { figures_of }
+import ./picture/home { pieces_of }
+import ./picture/setting { Setting }
+import ./picture/view { View }
+
+// One thing's outline, and its colors at a grid of points.
+data Sketch { quad: Quad, colors: List<Rgba> }
+
+// Returns none for a thing that leaves no mark.
+fn sketch(quad: Quad, side: Int, color_at: fn(Vec2) -> Rgba) -> Sketch? {
+  if quad.across.x == 0 { return none }
+  colors = List.filled_by(side * side, k => {
+    spot = (vec2(F32(k % side), F32(k / side)) + 0.5) / F32(side) * 2 - 1
+    color_at(quad.center + quad.across * spot.x + quad.down * spot.y)
+  })
+
+  if colors.all(color => color.a == 0) { return none }
+  Sketch { quad, colors }
+}
+
+// These are in the order that they're painted, since that shows wherever two overlap.
+fn sketches_of(valley: Valley, year: F32) -> List<Sketch> {
+  (view, cold) = (View(1600, 1000), valley.land.cold(year))
+  still = Setting { foot: vec2(0, 0), pixel: 1, time: 0, year, cold, tremor: 0 }
+  fields = farmland.in_order(valley.fields).filter_map(field => {
+    sketch(
+      farmland.quad(field, view, year),
+      5,
+      at => farmland.color_at(field, view, at, year, cold),
+    )
+  })
+
+  standing = figures_of(valley, view).filter_map(figure => {
+    setting = still.moved(figure.at())
+    sketch(figure.quad(setting), 5, at => figure.color_at(setting, at))
+  })
+
+  pieces = pieces_of(valley.homestead).filter_map(piece => {
+    sketch(piece.quad(still), 40, at => piece.color_at(still, at))
+  })
+
+  fields + standing + pieces
+}
+
+fn reaches_of(valley: Valley, year: F32) -> List<Reach> {
+  valley.river.reaches.filter(reach => reach.year == year - river.step_years)
+}
+
+fn beds_of(valley: Valley, year: F32) -> List<OldBed> {
+  valley.river.old_beds.filter(bed => 0 < year - bed.year < river.scar_years)
+}
+
+fn lanes_of(valley: Valley, year: F32) -> List<Lane> {
+  valley.lanes.all.filter(lane => lane.year == year - era_years)
+}
+
+fn towns_of(valley: Valley, year: F32) -> List<Town> {
+  valley.towns.filter(town => town.is_lived_in(year))
+}
+
+pub fn expect_same_look(valley: Valley, shown: Valley, era: Int) {
+  year = F32(year_of(era))
+  (sketches, expected) = (sketches_of(valley, year), sketches_of(shown, year))
+  expect expected.size > 500
+  expect sketches.size == expected.size
+  for k, sketched in sketches { expect sketched == expected[k] }
+
+  expect not reaches_of(shown, year).is_empty() and not lanes_of(shown, year).is_empty()
+  expect reaches_of(valley, year) == reaches_of(shown, year)
+  expect beds_of(valley, year) == beds_of(shown, year)
+  expect lanes_of(valley, year) == lanes_of(shown, year)
+  expect towns_of(valley, year) == towns_of(shown, year)
+  expect news.of_era(valley, era) == news.of_era(shown, era)
+}
