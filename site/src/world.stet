@@ -19,6 +19,8 @@ pub type World {
 }
   // History has always been written just as far as the latest flash.
   claim @valley.era == @storm.newest_era()
+  // No era is forgotten while any of the land may still be in it.
+  claim @valley.oldest_era <= @storm.settled_era
   // The storm's own bolt waits out its patience after the last, and is never further off than that.
   claim every strike in @storm.strikes { @next_bolt >= strike.time + patience_ms }
   claim @next_bolt <= @storm.now + patience_ms
@@ -74,6 +76,10 @@ pub fn World.step(edit self, ms: Size) -> List<Rumble> {
   } else {
     @storm.newest_era() == before.newest_era() and @called == old @called
   }
+
+  // Every place is left in an era that can be drawn, and each bolt lets go of those that are over.
+  claim every place: Place { @valley.oldest_era <= @storm.era_at(place) <= @valley.era }
+  claim if is_due and is_charged { @valley.oldest_era == @storm.settled_era }
 
   heard = @storm.roll(ms)
   rumbles = heard.map(strike => Rumble {

@@ -1,3 +1,5 @@
+import ./looks { expect_same_look }
+
 test "left alone, the storm strikes its hill" {
   var world = World(1)
   for _ in 0..200 { _ = world.step(100) }
@@ -36,4 +38,28 @@ test "which rumble is the echo doesn't depend on where the frames fall" {
   _ = world.step(400)
   while world.storm.now < 2000 { heard.append(world.step(frame_ms)) }
   expect heard.map(rumble => (rumble.paces, rumble.is_echo)).sorted() == expected
+}
+
+test "under a rain of bolts, the far corner gets each era just as its flash showed it" {
+  set_time_limit(10m)
+  far_corner = Place { x: 1600, y: 1000 }
+  var world = World(1), delivered = List<Int>()
+  var flashes: List<Valley> = [world.valley]
+  while world.storm.now < 42_000 {
+    if world.storm.now < 22_000 { world.call_bolt(Place { x: 0, y: 0 }) }
+    _ = world.step(400)
+    if world.valley.era == flashes.size { flashes.push(world.valley) }
+    era = world.storm.era_at(far_corner)
+    expect_same_look(world.valley, flashes[era], era)
+    if delivered.last() != era { delivered.push(era) }
+  }
+
+  expect delivered == List.filled_by(56, era => era)
+}
+
+test "no more than six touches wait their turn" {
+  var world = World(1)
+  for x in 1..=8 { world.call_bolt(Place { x, y: 0 }) }
+  for _ in 0..50 { _ = world.step(100) }
+  expect world.storm.strikes.map(strike => strike.place.x) == [1, 2, 3, 4, 5, 6]
 }

@@ -23,9 +23,10 @@ const eras_of_people = 7
 
 const garden_radius: F32 = 175
 
-// `era` is the latest that has been written.
+// `era` is the latest that has been written, and `oldest_era` is the earliest that can be drawn.
 pub type Valley {
   pub readonly era: Int,
+  pub readonly oldest_era: Int = 0,
   pub readonly land: Land,
   pub readonly river: River,
   pub readonly woods: Woods,
@@ -40,7 +41,7 @@ pub type Valley {
 }
 
 pub fn Valley.new(seed: u32) -> Valley {
-  claim result.era == 0
+  claim result.era == 0 and result.oldest_era == 0
 
   land = Land(seed)
   var rng = random.new(seed)
@@ -68,7 +69,7 @@ pub fn Valley.new(seed: u32) -> Valley {
 
 // Writes the next fifty years.
 pub fn Valley.grow(edit self) {
-  claim @era == old @era + 1
+  claim @era == old @era + 1 and @oldest_era == old @oldest_era
 
   year = F32(year_of(@era))
   age = age_in(@seed, year_of(@era))
@@ -99,8 +100,9 @@ fn Valley.reserved_land(self) -> LandUse {
 
 // Drops whatever had vanished by this era.
 pub fn Valley.forget_before(edit self, era: Int) {
-  claim @era == old @era
+  claim @era == old @era and @oldest_era == max(old @oldest_era, era)
 
+  @oldest_era = max(@oldest_era, era)
   year = F32(year_of(era))
   @river.forget_before(year)
   @woods.forget_before(year)
