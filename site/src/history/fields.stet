@@ -6,7 +6,7 @@ import ./chance { between }
 import ./land { hilltop, is_in_valley }
 import ./land_use { LandUse }
 import ./lattice { Lattice, Plot }
-import ./life { Life }
+import ./life { Life, falling_years }
 import ./towns { Town, remoteness }
 
 const crops: [u32; 9] = [
@@ -29,10 +29,26 @@ pub fn Fields.new(edit rng: Rng, lattice: Lattice) -> Fields {
 }
 
 // Every field that's remembered, farmed or not.
-pub fn Fields.all(self) -> List<Field> { @fallow + @holdings.filter_map(holding => holding.field) }
+pub fn Fields.all(self) -> List<Field> {
+  claim every sight: Field {
+    every year: F32 {
+      @shows(sight, year) == any field in result { field.is_seen_as(sight, year) }
+    }
+  }
+
+  @fallow + @holdings.filter_map(holding => holding.field)
+}
 
 pub fn Fields.farm(edit self, edit rng: Rng, edit uses: LandUse, towns: [Town], year: F32) {
+  claim every past: F32 {
+    if past <= year { @agrees(old self, past) }
+  }
+
   for edit holding in @holdings {
+    invariant every past: F32 {
+      if past <= year { @agrees(old self, past) }
+    }
+
     plot = holding.plot
     is_wanted = 0.85 < remoteness(towns, plot.middle(), year + era_years) < holding.reach
       and can_plough(plot, uses)
@@ -49,7 +65,11 @@ pub fn Fields.farm(edit self, edit rng: Rng, edit uses: LandUse, towns: [Town], 
 }
 
 pub fn Fields.forget_before(edit self, year: F32) {
-  @fallow.retain(field => field.life.fallen(year) < 1)
+  claim every later: F32 {
+    if later >= year { @agrees(old self, later) }
+  }
+
+  @fallow.retain(field => not field.life.is_gone(year, falling_years))
 }
 
 fn can_plough(plot: Plot, uses: LandUse) -> Bool {
@@ -66,4 +86,20 @@ fn sown(edit rng: Rng, plot: Plot, year: F32) -> Field {
     crop: srgb(crops[rng.below(crops.size)]) * between(edit rng, 0.7, 1),
     furrows: side.y.atan2(side.x),
   }
+}
+
+spec fn Field.is_seen_as(self, sight: Field, year: F32) -> Bool {
+  identical(sight, Field { ..self, life: @life.as_of(year) })
+    and sight.life.is_there(year, falling_years)
+}
+
+// Whether just such a field is to be seen in this year.
+pub spec fn Fields.shows(self, sight: Field, year: F32) -> Bool {
+  (any field in @fallow { field.is_seen_as(sight, year) }) or any holding in @holdings {
+    holding.field is some(field) and field.is_seen_as(sight, year)
+  }
+}
+
+pub spec fn Fields.agrees(self, other: Fields, year: F32) -> Bool {
+  every sight: Field { @shows(sight, year) == other.shows(sight, year) }
 }

@@ -5,7 +5,7 @@ import shading { Rgb, Vec2, noise, smoothstep, srgb, vec2 }
 import ./chance { between, jitter }
 import ./land { Land, hilltop }
 import ./land_use { LandUse }
-import ./life { Life }
+import ./life { Life, falling_years }
 import ../rules/places
 
 const spacing = 16
@@ -41,10 +41,26 @@ pub fn Woods.new(edit rng: Rng, land: Land) -> Woods {
 }
 
 // Every tree that's remembered, living or not.
-pub fn Woods.trees(self) -> List<Tree> { @felled + @sites.filter_map(site => site.tree) }
+pub fn Woods.trees(self) -> List<Tree> {
+  claim every sight: Tree {
+    every year: F32 {
+      @shows(sight, year) == any tree in result { tree.is_seen_as(sight, year) }
+    }
+  }
+
+  @felled + @sites.filter_map(site => site.tree)
+}
 
 pub fn Woods.grow(edit self, edit rng: Rng, land: Land, uses: LandUse, year: F32) {
+  claim every past: F32 {
+    if past <= year { @agrees(old self, past) }
+  }
+
   for edit site in @sites {
+    invariant every past: F32 {
+      if past <= year { @agrees(old self, past) }
+    }
+
     is_wild = uses.at(site.at) == :wild
     vigor = vigor_at(site, land, year)
     if edit site.tree is some(tree) {
@@ -61,7 +77,11 @@ pub fn Woods.grow(edit self, edit rng: Rng, land: Land, uses: LandUse, year: F32
 }
 
 pub fn Woods.forget_before(edit self, year: F32) {
-  @felled.retain(tree => tree.life.fallen(year) < 1)
+  claim every later: F32 {
+    if later >= year { @agrees(old self, later) }
+  }
+
+  @felled.retain(tree => not tree.life.is_gone(year, falling_years))
 }
 
 // How well trees do here, from 0 to 1. Two patterns slide across each other, so woods change shape.
@@ -90,4 +110,19 @@ fn species_for(grove: F32, harshness: F32) -> Species {
   if grove < 0.15 { return :cherry }
   if grove < 0.6 { return :oak }
   if grove < 0.76 { :birch } else { :beech }
+}
+
+spec fn Tree.is_seen_as(self, sight: Tree, year: F32) -> Bool {
+  identical(sight, Tree { ..self, life: @life.as_of(year) })
+    and sight.life.is_there(year, falling_years)
+}
+
+// Whether just such a tree is to be seen in this year.
+pub spec fn Woods.shows(self, sight: Tree, year: F32) -> Bool {
+  (any tree in @felled { tree.is_seen_as(sight, year) })
+    or any site in @sites { site.tree is some(tree) and tree.is_seen_as(sight, year) }
+}
+
+pub spec fn Woods.agrees(self, other: Woods, year: F32) -> Bool {
+  every sight: Tree { @shows(sight, year) == other.shows(sight, year) }
 }
