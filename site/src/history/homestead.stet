@@ -3,10 +3,12 @@
 import random { Rng }
 import ./ages { Age, Design }
 import ./calendar { first_year }
-import ./chance { between }
+import ./chance { between, date_after }
 import ./houses { Building }
 import ./land { doorstep }
 import ./life { Life, falling_years }
+
+pub const stump_years: F32 = 130
 
 // These are in order from the back to the front.
 pub type Part = tower | wing | hall
@@ -23,9 +25,17 @@ pub type Homestead {
 pub fn Homestead.new() -> Homestead { Homestead {} }
 
 pub fn Homestead.rebuild(edit self, edit rng: Rng, age: Age, year: F32) {
+  claim every past: F32 {
+    if past <= year { @agrees(old self, past) }
+  }
+
   if age.number != @age {
     @age = age.number
     for edit room in @rooms {
+      invariant every past: F32 {
+        if past <= year { @agrees(old self, past) }
+      }
+
       if room.building.life.goes_on() { room.building.life.falls = year + 1 }
     }
 
@@ -39,6 +49,10 @@ pub fn Homestead.rebuild(edit self, edit rng: Rng, age: Age, year: F32) {
 }
 
 fn Homestead.add(edit self, part: Part, design: Design, year: F32) {
+  claim every past: F32 {
+    if past <= year { @agrees(old self, past) }
+  }
+
   scale: F32 = if part == :hall { 38 } else { 32 }
   life = Life { born: year + falling_years }
   @rooms.push(Room { part, building: Building { at: doorstep, life, design, scale } })
@@ -46,16 +60,45 @@ fn Homestead.add(edit self, part: Part, design: Design, year: F32) {
 
 // An era of bare stump always comes between one pear tree and the next.
 pub fn Homestead.tend_pear(edit self, edit rng: Rng, year: F32) {
+  claim every past: F32 {
+    if past <= year { @agrees(old self, past) }
+  }
+
   edit latest = @pears[@pears.size - 1]
   if latest.goes_on() {
     if year >= @pear_dies { latest.falls = year + 8 }
   } else {
-    @pears.push(Life { born: year + between(edit rng, 28, 38) })
+    @pears.push(Life { born: date_after(edit rng, year, 28, 38) })
     @pear_dies = year + between(edit rng, 180, 380)
   }
 }
 
 pub fn Homestead.forget_before(edit self, year: F32) {
-  @rooms.retain(room => room.building.life.fallen(year) < 1)
-  while @pears.size > 1 and @pears[1].born + 100 < year { _ = @pears.remove(0) }
+  claim every later: F32 {
+    if later >= year { @agrees(old self, later) }
+  }
+
+  @rooms.retain(room => not room.building.life.is_gone(year, room.building.lingers()))
+  while @pears.size > 1 and @pears[0].is_gone(year, stump_years) {
+    invariant every later: F32 {
+      if later >= year { @agrees(old self, later) }
+    }
+
+    _ = @pears.remove(0)
+  }
+}
+
+spec fn Homestead.shows_room(self, sight: Room, year: F32) -> Bool {
+  any room in @rooms {
+    room.part == sight.part and room.building.is_seen_as(sight.building, year)
+  }
+}
+
+spec fn Homestead.shows_pear(self, sight: Life, year: F32) -> Bool {
+  sight.is_there(year, stump_years) and any pear in @pears { identical(sight, pear.as_of(year)) }
+}
+
+pub spec fn Homestead.agrees(self, other: Homestead, year: F32) -> Bool {
+  (every sight: Room { @shows_room(sight, year) == other.shows_room(sight, year) })
+    and every sight: Life { @shows_pear(sight, year) == other.shows_pear(sight, year) }
 }

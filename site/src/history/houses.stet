@@ -8,7 +8,7 @@ import ./chance { between, jitter }
 import ./land { hilltop, is_in_valley }
 import ./land_use { LandUse }
 import ./lattice { Lattice }
-import ./life { Life }
+import ./life { Life, falling_years }
 import ./towns { Town, remoteness }
 
 pub const ruin_years: F32 = 260
@@ -22,6 +22,11 @@ pub data Building {
   leaves_ruin: Bool = false,
 }
 
+// For how many years there's something left of it, once it begins to fall.
+pub fn Building.lingers(self) -> F32 {
+  if @leaves_ruin { ruin_years } else { falling_years }
+}
+
 // A spot with room for one building. Those with more `appeal` are built on first.
 type Lot { at: Vec2, appeal: F32, building: Building? = none }
 
@@ -32,6 +37,7 @@ pub type Houses {
   fallen: List<Building> = [],
   age: Int = -1,
 }
+  claim every lot in @lots { lot.is_sound() }
 
 pub fn Houses.new(edit rng: Rng, lattice: Lattice) -> Houses {
   var lots = List<Lot>()
@@ -46,6 +52,12 @@ pub fn Houses.new(edit rng: Rng, lattice: Lattice) -> Houses {
 
 // Every building that's remembered, standing or not.
 pub fn Houses.buildings(self) -> List<Building> {
+  claim every sight: Building {
+    every year: F32 {
+      @shows(sight, year) == any building in result { building.is_seen_as(sight, year) }
+    }
+  }
+
   var all = @fallen + @lots.filter_map(lot => lot.building)
   if @tower is some(tower) { all.push(tower) }
   all
@@ -59,7 +71,16 @@ pub fn Houses.build(
   age: Age,
   year: F32,
 ) {
+  claim every past: F32 {
+    if past <= year { @agrees(old self, past) }
+  }
+
   for edit lot in @lots {
+    invariant every other in @lots { other.is_sound() }
+    invariant every past: F32 {
+      if past <= year { @agrees(old self, past) }
+    }
+
     distance = remoteness(towns, lot.at, year + era_years)
     is_free = uses.at(lot.at) == :wild
     is_wanted = is_free and distance < lot.reach()
@@ -82,10 +103,11 @@ pub fn Houses.build(
 }
 
 pub fn Houses.forget_before(edit self, year: F32) {
-  @fallen.retain(building => {
-    building.life.fallen(year) < 1
-      or (building.leaves_ruin and year < building.life.falls + ruin_years)
-  })
+  claim every later: F32 {
+    if later >= year { @agrees(old self, later) }
+  }
+
+  @fallen.retain(building => not building.life.is_gone(year, building.lingers()))
 }
 
 // How many radii from a town a lot may be, and still be built on. The best few are outlying farms.
@@ -106,6 +128,10 @@ fn house(edit rng: Rng, lot: Lot, distance: F32, age: Age, year: F32) -> Buildin
 }
 
 fn Houses.raise_tower(edit self, edit rng: Rng, age: Age, year: F32) {
+  claim every past: F32 {
+    if past <= year { @agrees(old self, past) }
+  }
+
   if edit @tower is some(tower) {
     tower.life.end(edit rng, year)
     @fallen.push(tower)
@@ -114,4 +140,33 @@ fn Houses.raise_tower(edit self, edit rng: Rng, age: Age, year: F32) {
   design = age.spire(edit rng, min(age.style.storeys + 1, 4))
   @tower = Building { at: hilltop, life: Life.beginning(edit rng, year), design, scale: 13 }
   @age = age.number
+}
+
+// What has begun to fall is no longer on its lot.
+spec fn Lot.is_sound(self) -> Bool {
+  if @building is some(building) {
+    building.life.goes_on() and not building.leaves_ruin
+  } else {
+    true
+  }
+}
+
+// Nobody can see whether a building will leave a ruin until it falls.
+pub spec fn Building.is_seen_as(self, sight: Building, year: F32) -> Bool {
+  leaves_ruin = @leaves_ruin and @life.falls < year
+  identical(sight, Building { ..self, life: @life.as_of(year), leaves_ruin })
+    and sight.life.is_there(year, sight.lingers())
+}
+
+// Whether just such a building, or its ruin, is to be seen in this year.
+pub spec fn Houses.shows(self, sight: Building, year: F32) -> Bool {
+  (any building in @fallen { building.is_seen_as(sight, year) })
+    or (@tower is some(tower) and tower.is_seen_as(sight, year))
+    or any lot in @lots {
+      lot.building is some(building) and building.is_seen_as(sight, year)
+    }
+}
+
+pub spec fn Houses.agrees(self, other: Houses, year: F32) -> Bool {
+  every sight: Building { @shows(sight, year) == other.shows(sight, year) }
 }

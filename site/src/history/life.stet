@@ -24,6 +24,8 @@ pub fn Life.end(edit self, edit rng: Rng, year: F32) {
     if past <= year { identical(@as_of(past), (old self).as_of(past)) }
   }
 
+  claim if old @goes_on() { not (@falls < year) }
+
   if @goes_on() {
     @falls = date_after(edit rng, year, 1, F32(era_years) - falling_years)
   }

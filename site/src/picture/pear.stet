@@ -3,6 +3,7 @@
 import shading {
   Quad, Rgba, Vec2, abs, direction, floor, noise, saturate, sin, smoothstep, sqrt, srgb, vec2,
 }
+import ../history/homestead { stump_years }
 import ../history/life { Life }
 import ./brush { Brush, above, standing_quad }
 import ./ground { snow }
@@ -24,7 +25,7 @@ const blossom = srgb(0xfff1f0)
 const fruit = srgb(0xffd648)
 
 pub fn quad(life: Life, setting: Setting) -> Quad {
-  size = if life.born < setting.year < life.falls + 130 { full_height } else { 0 }
+  size = if life.born < setting.year < life.falls + stump_years { full_height } else { 0 }
   standing_quad(setting.foot, size * 0.6, size * 1.1)
 }
 
@@ -32,7 +33,7 @@ pub fn color_at(life: Life, setting: Setting, point: Vec2) -> Rgba {
   at = above(setting.foot, point)
   var brush = Brush { pixel: setting.pixel }
   if setting.year > life.falls {
-    paint_stump(edit brush, at / max(smoothstep(130, 70, setting.year - life.falls), 0.01))
+    paint_stump(edit brush, at / max(smoothstep(stump_years, 70, setting.year - life.falls), 0.01))
   }
 
   age = setting.year - life.born
