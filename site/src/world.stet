@@ -1,4 +1,5 @@
 // The world: a storm over a valley, and the bolts that the viewer and the storm itself call down.
+import ./history/calendar { keeps_order, year_of }
 import ./history/valley { Valley }
 import ./rules/places { Place, hill, paces_between, porch }
 import ./rules/storm { Storm, ages_by_thunder, crosses, recharge_ms }
@@ -51,7 +52,7 @@ pub fn World.step(edit self, ms: Size) -> List<Rumble> {
   claim every k, strike in touching {
     result[k].paces == paces_between(strike.place, porch)
       and result[k].is_echo == any newer in before.strikes {
-        newer.time > strike.time and newer.arrival(porch) <= strike.arrival(porch)
+        newer.era > strike.era and newer.arrival(porch) <= strike.arrival(porch)
       }
   }
 
@@ -81,6 +82,11 @@ pub fn World.step(edit self, ms: Size) -> List<Rumble> {
   claim every place: Place { @valley.oldest_era <= @storm.era_at(place) <= @valley.era }
   claim if is_due and is_charged { @valley.oldest_era == @storm.settled_era }
 
+  // What a flash has shown stays just as it was shown, until all the land has left that era.
+  claim every era in @storm.settled_era..=before.newest_era() {
+    @valley.agrees(old @valley, F32(year_of(era)))
+  }
+
   heard = @storm.roll(ms)
   rumbles = heard.map(strike => Rumble {
     paces: paces_between(strike.place, porch),
@@ -96,6 +102,12 @@ pub fn World.step(edit self, ms: Size) -> List<Rumble> {
 }
 
 fn World.strike_if_due(edit self) {
+  claim every era in @storm.settled_era..=old @valley.era {
+    @valley.agrees(old @valley, F32(year_of(era)))
+  } by {
+    keeps_order(@storm.settled_era, era, old @valley.era)
+  }
+
   if @called.is_empty() and @storm.now >= @next_bolt { @called.push(hill) }
   if @called.first() is some(place) and @storm.strike(place) {
     _ = @called.remove(0)

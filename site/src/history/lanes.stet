@@ -26,8 +26,16 @@ pub fn Lanes.new(lattice: Lattice, land: Land) -> Lanes {
 }
 
 pub fn Lanes.wear(edit self, edit uses: LandUse, lattice: Lattice, towns: [Town], year: F32) {
+  claim every past: F32 {
+    if past <= year { @agrees(old self, past) }
+  }
+
   wanted = @wanted_widths(uses, lattice, towns, year + era_years)
   for k, link in lattice.links {
+    invariant every past: F32 {
+      if past <= year { @agrees(old self, past) }
+    }
+
     old_width = @widths[k]
     new_width = wanted[k].clamp(old_width - 3, old_width + footpath_width)
     @widths[k] = new_width
@@ -41,6 +49,10 @@ pub fn Lanes.wear(edit self, edit uses: LandUse, lattice: Lattice, towns: [Town]
 }
 
 pub fn Lanes.forget_before(edit self, year: F32) {
+  claim every later: F32 {
+    if later >= year { @agrees(old self, later) }
+  }
+
   @all.retain(lane => lane.year + era_years >= year)
 }
 
@@ -94,3 +106,12 @@ fn journeys(towns: [Town]) -> List<(Vec2, Vec2, F32)> {
 }
 
 fn nearest(towns: [Town], at: Vec2) -> Vec2? { towns.min_by(town => (town.at - at).length())?.at }
+
+// Whether just such a lane is to be seen in this year.
+spec fn Lanes.shows(self, sight: Lane, year: F32) -> Bool {
+  sight.year < year <= sight.year + era_years and any lane in @all { identical(lane, sight) }
+}
+
+pub spec fn Lanes.agrees(self, other: Lanes, year: F32) -> Bool {
+  every sight: Lane { @shows(sight, year) == other.shows(sight, year) }
+}

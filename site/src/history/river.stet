@@ -47,11 +47,23 @@ pub fn River.new(land: Land) -> River {
 
 // Runs for the era that follows `year`.
 pub fn River.flow(edit self, land: Land, year: F32) {
+  claim every past: F32 {
+    if past <= year { @agrees(old self, past) }
+  }
+
   for k in 1..@course.size {
+    invariant every past: F32 {
+      if past <= year { @agrees(old self, past) }
+    }
+
     @old_beds.push(OldBed { from: @course[k - 1], to: @course[k], year })
   }
 
   for elapsed in 0..era_years by step_years {
+    invariant every past: F32 {
+      if past <= year { @agrees(old self, past) }
+    }
+
     @cut_off_loops(year + F32(elapsed))
     @course = evenly_spaced(@course)
     @wander(land, year + F32(elapsed))
@@ -59,13 +71,25 @@ pub fn River.flow(edit self, land: Land, year: F32) {
 }
 
 pub fn River.forget_before(edit self, year: F32) {
+  claim every later: F32 {
+    if later >= year { @agrees(old self, later) }
+  }
+
   @reaches.retain(reach => reach.year + step_years >= year)
   @old_beds.retain(bed => bed.year + scar_years >= year)
 }
 
 fn River.wander(edit self, land: Land, year: F32) {
+  claim every past: F32 {
+    if past <= year { @agrees(old self, past) }
+  }
+
   drifts = drifts_of(@course, land, year)
   for k in 1..@course.size {
+    invariant every past: F32 {
+      if past <= year { @agrees(old self, past) }
+    }
+
     (from, to) = (@course[k - 1], @course[k])
     @reaches.push(Reach {
       number: F32(k),
@@ -139,9 +163,17 @@ fn evenly_spaced(course: [Vec2]) -> List<Vec2> {
 }
 
 fn River.cut_off_loops(edit self, year: F32) {
+  claim every past: F32 {
+    if past <= year { @agrees(old self, past) }
+  }
+
   shortest_loop = 12
   var start = 0
   while start + shortest_loop < @course.size {
+    invariant every past: F32 {
+      if past <= year { @agrees(old self, past) }
+    }
+
     neck = @course[start]
     beyond = start + shortest_loop
     if @course[beyond..].find_last_where(at => are_touching(at, neck)) is some(k) {
@@ -161,9 +193,24 @@ fn are_touching(a: Vec2, b: Vec2) -> Bool {
 
 // A pond silts up from its two ends, so it shrinks to a crescent.
 fn pond_of(bend: [Vec2], year: F32) -> List<OldBed> {
+  claim every bed in result { identical(bed.year, year) }
+
   List.filled_by(bend.size - 1, k => {
     along = (F32(k) + 0.5) / F32(bend.size - 1)
     wet_years = 4 + (along * (1 - along) * 4).powi(4) * 330
     OldBed { from: bend[k], to: bend[k + 1], year, wet_years }
   })
+}
+
+spec fn River.shows_reach(self, sight: Reach, year: F32) -> Bool {
+  sight.year < year <= sight.year + step_years and any reach in @reaches { identical(reach, sight) }
+}
+
+spec fn River.shows_bed(self, sight: OldBed, year: F32) -> Bool {
+  sight.year < year <= sight.year + scar_years and any bed in @old_beds { identical(bed, sight) }
+}
+
+pub spec fn River.agrees(self, other: River, year: F32) -> Bool {
+  (every sight: Reach { @shows_reach(sight, year) == other.shows_reach(sight, year) })
+    and every sight: OldBed { @shows_bed(sight, year) == other.shows_bed(sight, year) }
 }

@@ -70,6 +70,9 @@ pub fn Valley.new(seed: u32) -> Valley {
 // Writes the next fifty years.
 pub fn Valley.grow(edit self) {
   claim @era == old @era + 1 and @oldest_era == old @oldest_era
+  claim every past: F32 {
+    if past <= F32(year_of(old @era)) { @agrees(old self, past) }
+  }
 
   year = F32(year_of(@era))
   age = age_in(@seed, year_of(@era))
@@ -101,6 +104,9 @@ fn Valley.reserved_land(self) -> LandUse {
 // Drops whatever had vanished by this era.
 pub fn Valley.forget_before(edit self, era: Int) {
   claim @era == old @era and @oldest_era == max(old @oldest_era, era)
+  claim every later: F32 {
+    if later >= F32(year_of(era)) { @agrees(old self, later) }
+  }
 
   @oldest_era = max(@oldest_era, era)
   year = F32(year_of(era))
@@ -111,4 +117,15 @@ pub fn Valley.forget_before(edit self, era: Int) {
   @houses.forget_before(year)
   @fields.forget_before(year)
   @homestead.forget_before(year)
+}
+
+// Whether two histories have just the same things to be seen in this year, alike in every detail.
+pub spec fn Valley.agrees(self, other: Valley, year: F32) -> Bool {
+  identical(@land, other.land)
+    and @river.agrees(other.river, year)
+    and @woods.agrees(other.woods, year)
+    and @lanes.agrees(other.lanes, year)
+    and @houses.agrees(other.houses, year)
+    and @homestead.agrees(other.homestead, year)
+    and @fields.agrees(other.fields, year)
 }
