@@ -1,7 +1,8 @@
 // Opens the built site in Chromium, by its DevTools pipe.
 import { spawn } from "node:child_process";
 import { once } from "node:events";
-import { existsSync, mkdtempSync, readFileSync, rmSync } from "node:fs";
+import { existsSync, mkdtempSync, readFileSync } from "node:fs";
+import { rm } from "node:fs/promises";
 import { createServer } from "node:http";
 import { tmpdir } from "node:os";
 import { extname, join } from "node:path";
@@ -30,8 +31,8 @@ function launch(profile) {
     `--user-data-dir=${profile}`,
   ];
 
-  // Chromium has no sandbox for root. It opens only this project's own page.
-  if (process.getuid?.() === 0) flags.push("--no-sandbox");
+  // This is the setting that Stet's own page tests go by.
+  if (process.env.STET_NO_BROWSER_SANDBOX === "1") flags.push("--no-sandbox");
   return spawn(process.env.CHROME_PATH ?? "chromium", flags, {
     stdio: ["ignore", "ignore", "ignore", "pipe", "pipe"],
     timeout: timeLimitMs,
@@ -66,8 +67,8 @@ export async function visit(path, prepare, play) {
   const profile = mkdtempSync(join(tmpdir(), "thunder-"));
   const browser = launch(profile);
   const stopped = once(browser, "exit");
+  const send = connect(browser);
   try {
-    const send = connect(browser);
     const { targetId } = await send("Target.createTarget", { url: "about:blank" });
     const { sessionId } = await send("Target.attachToTarget", { targetId, flatten: true });
     const tell = (method, params) => send(method, params, sessionId);
@@ -84,9 +85,10 @@ export async function visit(path, prepare, play) {
     while ((await evaluate("location.href")) === "about:blank");
     return await evaluate(`(${play})()`);
   } finally {
-    browser.kill();
+    // Chromium shuts down in good order when its pipe closes.
+    browser.stdio[3].end();
     await stopped;
     server.close();
-    rmSync(profile, { recursive: true, force: true, maxRetries: 10 });
+    await rm(profile, { recursive: true, force: true, maxRetries: 10 });
   }
 }
