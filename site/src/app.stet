@@ -31,6 +31,22 @@ task find_gpu {
   }
 }
 
+// No handler or task can move a ring in silence, or ask for a rumble that no ring brought.
+claim never uses World.step except [step_aloud]
+claim never uses Speaker.play except [step_aloud]
+
+fn step_aloud(edit world: World, ms: Size) {
+  claim World.step.calls.size == 1
+  claim last World.step returned heard and Speaker.play.calls.map(call => call.args.rumble) == heard
+
+  rumbles = world.step(ms)
+  for k, rumble in rumbles {
+    invariant Speaker.play.calls.map(call => call.args.rumble) == rumbles[..k]
+
+    Speaker.play(rumble)
+  }
+}
+
 view Page(seed: u32? = none) at "/" {
   var world = World(seed else u32(Random.below(100_000)))
   var screen: HTMLCanvasElement? = none
@@ -54,8 +70,7 @@ view Page(seed: u32? = none) at "/" {
     var last_frame = (await Window.next_frame()).to_int_clamped()
     loop {
       now = (await Window.next_frame()).to_int_clamped()
-      heard = @world.step((now - last_frame).clamp(0, longest_frame_ms))
-      for rumble in heard { Speaker.play(rumble) }
+      step_aloud(edit @world, (now - last_frame).clamp(0, longest_frame_ms))
       last_frame = now
       graphics.resize_to_display(canvas)
       @sheet = View(canvas.width, canvas.height)
