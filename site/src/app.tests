@@ -1,45 +1,17 @@
 import shading { Vec2 }
-import test_tabs { BrowserTab, TestColor, css, open_blank_tab, open_tab, wait }
+import test_tabs { BrowserTab, TestColor, css, open_tab, wait }
 
 import ./history/calendar { year_of }
 import ./history/valley { Valley }
 import ./history/woods { Tree }
 import ./picture/passersby { bird_quad, boat_progress, has_bird, lantern_progress }
 import ./picture/years { Ring }
+import ./viewer {
+  apart_from, brightness, is_in_sight, is_water, look, open_valley, out_of_ten, run, strike,
+  valley_in,
+}
 
 with test_tabs
-
-// The window shows the whole valley, at two paces to a pixel.
-fn open_valley() -> BrowserTab {
-  tab = open_blank_tab()
-  tab.add_gpu()
-  tab.resize(800, 500)
-  tab.set_frame_rate(2)
-  tab.visit("/?seed=1")
-  tab.set_gpu_drawing(false)
-  wait(1s)
-  tab
-}
-
-// Lets time pass, and draws only the last of it.
-fn run(tab: BrowserTab, time: Duration) {
-  tab.set_gpu_drawing(false)
-  wait(time - 500ms)
-  tab.set_gpu_drawing(true)
-  wait(500ms)
-}
-
-fn strike(tab: BrowserTab, at: Vec2) {
-  tab.point_at(css("canvas"), F64(at.x / 2), F64(at.y / 2))
-  tab.pointer_down()
-  tab.pointer_up()
-}
-
-fn look(tab: BrowserTab, at: Vec2) -> TestColor {
-  tab.color_at(css("canvas"), F64(at.x / 2), F64(at.y / 2))
-}
-
-fn brightness(color: TestColor) -> Int { (color.r + color.g + color.b) / 3 }
 
 test "a browser with no GPU is told so" {
   expect open_tab("/").is_visible("This page needs WebGPU.")
@@ -55,36 +27,6 @@ test "a touch sends out a ring at a hundred paces a second" {
     expect brightness(look(tab, center + way * 300)) > 190
     expect brightness(look(tab, center + way * 200)) < 170
   }
-}
-
-// The history that the page is showing, which says where to look for things.
-fn valley_in(era: Int) -> Valley {
-  var valley = Valley(1)
-  while valley.era < era { valley.grow() }
-  valley
-}
-
-fn is_in_sight(at: Vec2) -> Bool { 100 < at.x < 1500 and 100 < at.y < 900 }
-
-// Looks at ten of the points, spread through the list, and counts those whose color passes.
-fn out_of_ten(tab: BrowserTab, points: [Vec2], passes: fn(TestColor) -> Bool) -> Int {
-  seen = points.filter(is_in_sight)
-  var count = 0
-  for k in 0..10 {
-    if passes(look(tab, seen[k * seen.size / 10])) { count += 1 }
-  }
-
-  count
-}
-
-// The clouds dim everything, so these go mostly by hue.
-fn is_water(color: TestColor) -> Bool {
-  color.b > 115 and color.b > color.r + 50 and color.b > color.g + 15
-}
-
-// The points of one course that are well clear of another.
-fn apart_from(course: [Vec2], other: [Vec2]) -> List<Vec2> {
-  course.filter(at => other.all(near => (near - at).length() > 15))
 }
 
 test "the river moves to its new course when the thunder passes, and not before" {
