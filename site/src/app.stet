@@ -65,8 +65,8 @@ view Page(seed: u32? = none) at "/" {
   task play {
     run while @has_gpu == true and @screen is some(canvas)
 
-    is_gentle = window.match_media("(prefers-reduced-motion: reduce)").matches
-    var painter = Painter(@world, is_gentle)
+    reduced_motion = window.match_media("(prefers-reduced-motion: reduce)")
+    var painter = Painter(@world)
     var last_frame = (await Window.next_frame()).to_int_clamped()
     loop {
       now = (await Window.next_frame()).to_int_clamped()
@@ -74,6 +74,7 @@ view Page(seed: u32? = none) at "/" {
       last_frame = now
       graphics.resize_to_display(canvas)
       @sheet = View(canvas.width, canvas.height)
+      painter.is_gentle = reduced_motion.matches
       painter.paint(canvas, @sheet, @world)
     }
   }

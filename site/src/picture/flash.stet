@@ -27,7 +27,7 @@ pub fn expose(future: g.Texture, present: g.Texture) -> g.Texture {
 }
 
 // Like old film, the plate is most sensitive to blue, so water shines.
-fn tone(color: Rgba) -> F32 {
+pub fn tone(color: Rgba) -> F32 {
   sqrt(saturate(color.r * 0.25 + color.g * 0.3 + color.b * 0.6))
 }
 

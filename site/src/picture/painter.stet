@@ -20,14 +20,15 @@ import ./weather
 import ./years { YearMap, rings_of }
 
 // `plate` is what the latest flash showed. A gentle painter dims the flashes.
-pub type Painter { relief: g.Texture, scene: Scene? = none, plate: g.Texture, is_gentle: Bool }
+pub type Painter {
+  relief: g.Texture,
+  scene: Scene? = none,
+  plate: g.Texture,
+  pub is_gentle: Bool = false,
+}
 
-pub fn Painter.new(world: World, is_gentle: Bool) -> Painter {
-  Painter {
-    relief: ground.relief_of(world.valley.land),
-    plate: g.create_texture([0], 1),
-    is_gentle,
-  }
+pub fn Painter.new(world: World) -> Painter {
+  Painter { relief: ground.relief_of(world.valley.land), plate: g.create_texture([0], 1) }
 }
 
 pub fn Painter.paint(edit self, canvas: HTMLCanvasElement, view: View, world: World) {

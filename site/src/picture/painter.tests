@@ -1,0 +1,86 @@
+import shading { rgb, rgba, srgb }
+import test_tabs { BrowserTab, TestColor, wait }
+import ../viewer { look, open_valley, run, strike }
+import ./years { Ring }
+
+with test_tabs
+
+// The middles of pixels, all over the valley.
+const spots = List.filled_by(240, k => vec2(F32(41 + k % 20 * 80), F32(61 + k / 20 * 80)))
+
+// The plate is exposed in the frame of the strike, so that frame has to be drawn.
+fn strike_in_sight(tab: BrowserTab, at: Vec2) {
+  tab.set_gpu_drawing(true)
+  strike(tab, at)
+  wait(500ms)
+}
+
+fn light_at(tab: BrowserTab, at: Vec2) -> Rgb {
+  color = look(tab, at)
+  srgb(u32(color.r * 0x10000 + color.g * 0x100 + color.b)) * (1 / vignette(at / extent, at))
+}
+
+// Takes the weather off a spot of the present, and gives the green that a flash would show for it.
+fn silvered(seen: Rgb, at: Vec2, time: F32) -> F32 {
+  low = in_weather(black, View(800, 500), at, 0, time)
+  high = in_weather(rgb(0.5, 0.5, 0.5), View(800, 500), at, 0, time)
+  (part, span) = (seen - low, (high - low) * 2)
+  tone = flash.tone(rgba(part.r / span.r, part.g / span.g, part.b / span.b, 1))
+  flash.over(black, rgba(tone, 0, 0, 1), 1, 0, 0).g
+}
+
+// `time` is the seconds since the page opened, which say where the clouds and the rain are.
+fn percent_alike(tab: BrowserTab, flashed: [F32], time: F32) -> Int {
+  var alike = 0
+  for k, at in spots {
+    if (silvered(light_at(tab, at), at, time) - flashed[k]).abs() < 0.015 { alike += 1 }
+  }
+
+  alike * 100 / spots.size
+}
+
+test "a flash over banded land shows, spot for spot, what its thunder leaves" {
+  set_time_limit(20m)
+  tab = open_valley()
+  strike(tab, vec2(301, 601))
+  wait(2s)
+  strike(tab, vec2(1301, 301))
+  wait(2s)
+  strike_in_sight(tab, vec2(801, 1))
+  rings = [
+    Ring { center: vec2(801, 1), radius: 50 },
+    Ring { center: vec2(1301, 301), radius: 250 },
+    Ring { center: vec2(301, 601), radius: 450 },
+  ]
+
+  flashed = spots.map(at => (light_at(tab, at) - thunder.light_at(rings, View(800, 500), at)).g)
+
+  // Some spots are on things that move, such as swaying trees, water, birds and the bolt.
+  run(tab, 14500ms)
+  expect percent_alike(tab, flashed, 20) >= 85
+
+  // The era after that doesn't pass for it.
+  strike(tab, vec2(801, 1))
+  run(tab, 15s)
+  expect percent_alike(tab, flashed, 35) <= 25
+}
+
+// How much a strike changes the picture, in all.
+fn jolt_of_flash(tab: BrowserTab) -> F32 {
+  few = List.filled_by(34, k => spots[k * 7])
+  before = few.map(at => light_at(tab, at).g)
+  strike_in_sight(tab, vec2(1, 1))
+  var jolt: F32 = 0
+  for k, at in few { jolt += (light_at(tab, at).g - before[k]).abs() }
+  jolt
+}
+
+test "flashes are dimmer as soon as the device asks for reduced motion" {
+  set_time_limit(20m)
+  tab = open_valley()
+  run(tab, 500ms)
+  full = jolt_of_flash(tab)
+  run(tab, 3s)
+  tab.set_reduced_motion(true)
+  expect 0.25 < jolt_of_flash(tab) / full < 0.45
+}
