@@ -52,13 +52,27 @@ test "an era looks as its flash showed it, whatever is written or forgotten sinc
 test "a seed always grows the same valley, and another seed doesn't" {
   set_time_limit(120s)
   expect stages_in(Valley(1), 1600) == stages_in(Valley(1), 1600)
+  expect_same_look(Valley(1), Valley(1), 0)
   expect Valley(1).river != Valley(2).river
+}
+
+// How soon things are forgotten depends on how quickly the bolts come.
+test "a seed's history is the same however soon it's forgotten" {
+  set_time_limit(10m)
+  var slow = Valley(each(1, 2, 3))
+  var quick = copy slow
+  for era in 0..40 {
+    slow.forget_before(era)
+    slow.grow()
+    quick.grow()
+    expect_same_look(slow, quick, era + 1)
+  }
 }
 
 // Left alone, the storm takes two hours over this many eras.
 test "after twenty thousand years the valley is still full, still changing, and no larger" {
   set_time_limit(10m)
-  var valley = Valley(3)
+  var valley = Valley(each(0, 3, 99_999, u32.max_value()))
   for era in 0..400 {
     year = F32(year_of(era))
     valley.forget_before(era)
@@ -78,16 +92,23 @@ test "after twenty thousand years the valley is still full, still changing, and 
   }
 }
 
-fn is_in_river(valley: Valley, at: Vec2) -> Bool {
-  valley.river.course.any(water => (water - at).length() < river.half_width)
+// The river and its ponds in the latest year, as circles.
+fn waters_of(valley: Valley) -> List<(Vec2, F32)> {
+  year = F32(year_of(valley.era))
+  ponds = valley.river.old_beds.map(bed => (bed.from, bed.half_width_in(year)))
+  valley.river.course.map(at => (at, river.half_width)) + ponds.filter(((_, radius)) => radius > 0)
 }
 
-test "nothing is left standing in the river" {
-  set_time_limit(120s)
-  var valley = Valley(each(1, 2))
-  for _ in 0..15 {
+// A ruin has fallen, so the river may drown it.
+test "no tree, whole building or middle of a field is left standing in the water" {
+  set_time_limit(10m)
+  var valley = Valley(u32(each(0..10)))
+  for era in 1..=15 {
     valley.grow()
-    expect not lives_in(valley).any(((life, at)) => life.goes_on() and is_in_river(valley, at))
+    waters = waters_of(valley)
+    for (_, at) in standing_in(valley, F32(year_of(era))) {
+      expect waters.all(((center, radius)) => (center - at).length() >= radius)
+    }
   }
 }
 

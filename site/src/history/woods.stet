@@ -3,7 +3,7 @@
 import random { Rng }
 import shading { Rgb, Vec2, noise, smoothstep, srgb, vec2 }
 import ./chance { between, jitter }
-import ./land { Land, hilltop }
+import ./land { Land, extent, hilltop }
 import ./land_use { LandUse }
 import ./life { Life, falling_years }
 import ../rules/places
@@ -96,7 +96,8 @@ fn sapling(edit rng: Rng, site: Site, land: Land, year: F32) -> Tree {
   harshness = site.altitude + land.cold(year) * 0.6 + between(edit rng, -0.12, 0.12)
   species = species_for(grove, harshness)
   Tree {
-    at: site.at,
+    // The river runs on past the valley's ends, where no map of uses would keep a tree out of it.
+    at: vec2(site.at.x.clamp(0, extent.x), site.at.y),
     life: Life.beginning(edit rng, year),
     species,
     height: species.height * between(edit rng, 0.8, 1.25),

@@ -17,3 +17,12 @@ test "the picture is never ahead of the rules, and catches up within a wake" (
     expect F32(earlier) <= drawn <= F32(storm.era_at(watched))
   }
 }
+
+test "a ring is drawn within a pace of the porch as it rumbles" (place: Place, pause: Pause) {
+  var storm = Storm()
+  _ = storm.roll(pause)
+  expect storm.strike(place)
+  expect storm.roll(places.travel_ms(place, places.porch)).is_empty()
+  expect storm.roll(1).size == 1
+  expect rings_of(storm)[0].past(land.doorstep).abs() < 1
+}
