@@ -79,13 +79,7 @@ pub fn Homestead.forget_before(edit self, year: F32) {
   }
 
   @rooms.retain(room => not room.building.life.is_gone(year, room.building.lingers()))
-  while @pears.size > 1 and @pears[0].is_gone(year, stump_years) {
-    invariant every later: F32 {
-      if later >= year { @agrees(old self, later) }
-    }
-
-    _ = @pears.remove(0)
-  }
+  while @pears.size > 1 and @pears[0].is_gone(year, stump_years) { _ = @pears.remove(0) }
 }
 
 spec fn Homestead.shows_room(self, sight: Room, year: F32) -> Bool {

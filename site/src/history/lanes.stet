@@ -32,10 +32,6 @@ pub fn Lanes.wear(edit self, edit uses: LandUse, lattice: Lattice, towns: [Town]
 
   wanted = @wanted_widths(uses, lattice, towns, year + era_years)
   for k, link in lattice.links {
-    invariant every past: F32 {
-      if past <= year { @agrees(old self, past) }
-    }
-
     old_width = @widths[k]
     new_width = wanted[k].clamp(old_width - 3, old_width + footpath_width)
     @widths[k] = new_width

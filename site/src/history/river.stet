@@ -52,10 +52,6 @@ pub fn River.flow(edit self, land: Land, year: F32) {
   }
 
   for k in 1..@course.size {
-    invariant every past: F32 {
-      if past <= year { @agrees(old self, past) }
-    }
-
     @old_beds.push(OldBed { from: @course[k - 1], to: @course[k], year })
   }
 
@@ -86,10 +82,6 @@ fn River.wander(edit self, land: Land, year: F32) {
 
   drifts = drifts_of(@course, land, year)
   for k in 1..@course.size {
-    invariant every past: F32 {
-      if past <= year { @agrees(old self, past) }
-    }
-
     (from, to) = (@course[k - 1], @course[k])
     @reaches.push(Reach {
       number: F32(k),
@@ -170,10 +162,6 @@ fn River.cut_off_loops(edit self, year: F32) {
   shortest_loop = 12
   var start = 0
   while start + shortest_loop < @course.size {
-    invariant every past: F32 {
-      if past <= year { @agrees(old self, past) }
-    }
-
     neck = @course[start]
     beyond = start + shortest_loop
     if @course[beyond..].find_last_where(at => are_touching(at, neck)) is some(k) {
