@@ -75,7 +75,9 @@ pub fn World.step(edit self, ms: Size) -> List<Rumble> {
       and @storm.strikes.last()?.place == ((old @called).first() else hill)
       and @called == (old @called)[min(1, old @called.size)..]
   } else {
-    @storm.newest_era() == before.newest_era() and @called == old @called
+    @storm.newest_era() == before.newest_era()
+      and @called == old @called
+      and @next_bolt == old @next_bolt
   }
 
   // Every place is left in an era that can be drawn, and each bolt lets go of those that are over.
