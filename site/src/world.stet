@@ -12,6 +12,9 @@ const patience_ms = 17_000
 // Touches that come faster than the storm can strike wait their turn, up to this many.
 const most_called = 6
 
+// This many bolts can fall while thunder crosses the valley. Only the proofs use it.
+const most_rings = 48
+
 pub type World {
   pub readonly storm: Storm = Storm(),
   pub readonly valley: Valley,
@@ -22,6 +25,8 @@ pub type World {
   claim @valley.era == @storm.newest_era()
   // No era is forgotten while any of the land may still be in it.
   claim @valley.oldest_era <= @storm.settled_era
+  // However long it runs, neither the rings nor the eras that are kept for them pile up.
+  claim @valley.era - @valley.oldest_era <= most_rings
   // The storm's own bolt waits out its patience after the last, and is never further off than that.
   claim every strike in @storm.strikes { @next_bolt >= strike.time + patience_ms }
   claim @next_bolt <= @storm.now + patience_ms
@@ -104,6 +109,8 @@ pub fn World.step(edit self, ms: Size) -> List<Rumble> {
 }
 
 fn World.strike_if_due(edit self) {
+  proved require @storm.strikes.size < most_rings
+    or @storm.now - @storm.strikes[most_rings - 1].time < recharge_ms
   claim every era in @storm.settled_era..=old @valley.era {
     @valley.agrees(old @valley, F32(year_of(era)))
   } by {

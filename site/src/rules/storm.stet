@@ -28,7 +28,9 @@ pub type Storm {
 }
   claim every k, strike in @strikes { strike.era == @settled_era + k + 1 and strike.time <= @now }
   claim every later in 0..@strikes.size {
-    every k in 0..later { @strikes[later].time - @strikes[k].time >= recharge_ms }
+    every k in 0..later {
+      @strikes[later].time - @strikes[k].time >= (later - k) * recharge_ms
+    }
   }
 
 pub fn Storm.new() -> Storm { Storm {} }
