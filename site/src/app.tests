@@ -101,6 +101,19 @@ test "the pear tree stands until the thunder comes, and then the house gains a w
   expect is_grass(look(tab, pear_trunk)) and is_golden(look(tab, wing_roof))
 }
 
+test "thunder from the pear tree's side raises the wing only when it gets there" {
+  set_time_limit(20m)
+  tab = open_valley()
+  strike(tab, vec2(1571, 735))
+
+  // The ring is 117 paces past the porch, and has yet to touch the wing.
+  run(tab, 5s)
+  expect tab.texts(css(".year")) == ["1650"]
+  expect not is_golden(look(tab, wing_roof))
+  run(tab, 2s)
+  expect is_golden(look(tab, wing_roof))
+}
+
 fn is_silver(color: TestColor) -> Bool {
   0 <= color.g - color.r <= 12 and 0 <= color.b - color.g <= 20
 }
