@@ -42,7 +42,7 @@ fn sketches_of(valley: Valley, year: F32) -> List<Sketch> {
   })
 
   standing = figures_of(valley, view).filter_map(figure => {
-    setting = still.moved(figure.at())
+    setting = Setting { ..still, foot: figure.at() }
     sketch(figure.quad(setting), 5, at => figure.color_at(setting, at))
   })
 

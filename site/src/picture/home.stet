@@ -19,12 +19,18 @@ pub fn pieces_of(homestead: Homestead) -> List<Piece> {
   pieces
 }
 
-// The point of the valley whose year a piece keeps. The whole house keeps the porch's.
+// The point of the valley that a piece stands on, and whose year it keeps.
 pub fn Piece.at(self, view: View) -> Vec2 {
-  if self is :pear(_) { doorstep + view.turn(pear.offset) } else { doorstep }
+  // The house stays upright when the valley is turned, so this is measured on the sheet.
+  from_porch = match self {
+    :room(room) => offset_of(room)
+    :porch => vec2(0, 0)
+    :pear(_) => pear.offset
+  }
+
+  doorstep + view.turn(from_porch)
 }
 
-// How far a room's foot is from the porch's, on the sheet.
 fn offset_of(room: Room) -> Vec2 {
   match room.part {
     :hall => vec2(-78, 0)
@@ -35,7 +41,7 @@ fn offset_of(room: Room) -> Vec2 {
 
 pub fn Piece.quad(self, setting: Setting) -> Quad {
   match self {
-    :room(room) => buildings.quad(room.building, setting.moved(offset_of(room)))
+    :room(room) => buildings.quad(room.building, setting)
     :porch => porch.quad(setting)
     :pear(life) => pear.quad(life, setting)
   }
@@ -43,7 +49,7 @@ pub fn Piece.quad(self, setting: Setting) -> Quad {
 
 pub fn Piece.color_at(self, setting: Setting, point: Vec2) -> Rgba {
   match self {
-    :room(room) => buildings.color_at(room.building, setting.moved(offset_of(room)), point)
+    :room(room) => buildings.color_at(room.building, setting, point)
     :porch => porch.color_at(setting, point)
     :pear(life) => pear.color_at(life, setting, point)
   }

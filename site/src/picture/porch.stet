@@ -1,10 +1,8 @@
-// Your porch, and where the parts of the house stand beside it. The porch is the one thing that no
-// age rebuilds. It's drawn in paces, from the middle of its step.
+// Your porch, the one thing that no age rebuilds. It's drawn in paces, from the middle of its step.
 import shading {
   Quad, Rgb, Rgba, Vec2, abs, direction, exp, fract, noise, sin, smoothstep, srgb, vec2,
 }
-import ../history/homestead { Room }
-import ./architecture { half_width, oak }
+import ./architecture { oak }
 import ./brush { Brush, above, ink, standing_quad }
 import ./ground { snow }
 import ./setting { Setting }
