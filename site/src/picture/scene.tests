@@ -73,3 +73,18 @@ test "where rings cross, the newer one's era holds, and the older passes as a fa
   expect tab.texts(css(".ring, .year, .coming"))
     == ["1700", "1600", "Thunder brings 1700 in 2 seconds."]
 }
+
+test "a ring that brings a thousand years leaves the road ahead of it alone" {
+  set_time_limit(20m)
+  tab = open_valley()
+  for _ in 0..20 {
+    strike(tab, vec2(1591, 991))
+    wait(500ms)
+  }
+
+  // The ring has crossed the start of this stretch of road, and is 10 paces short of these points.
+  strike(tab, vec2(1, 115))
+  run(tab, 3s)
+  road = List.filled_by(10, k => vec2(218, 342) + vec2(0.69, 0.72) * F32(k))
+  expect out_of_ten(tab, road, color => color.r > color.g) >= 7
+}
