@@ -13,6 +13,7 @@ import ./picture/figures { figures_of }
 import ./picture/home { pieces_of }
 import ./picture/setting { Setting }
 import ./picture/view { View }
+import ./picture/years { Period }
 
 // One thing's outline, and its colors at a grid of points.
 data Sketch { quad: Quad, colors: List<Rgba> }
@@ -35,7 +36,7 @@ fn sketches_of(valley: Valley, year: F32) -> List<Sketch> {
   still = Setting { foot: vec2(0, 0), pixel: 1, time: 0, year, cold, tremor: 0 }
   fields = farmland.in_order(valley.fields).filter_map(field => {
     sketch(
-      farmland.quad(field, view, year),
+      farmland.quad(field, view, _ => Period { first: year, last: year }),
       5,
       at => farmland.color_at(field, view, at, year, cold),
     )

@@ -5,6 +5,7 @@ import ./brush { Brush }
 import ./ground { snow }
 import ./roads { winding }
 import ./view { View }
+import ./years { Period }
 
 const hedge = srgb(0x1f4a40)
 const furrow_spacing: F32 = 5
@@ -14,9 +15,9 @@ pub fn in_order(fields: Fields) -> List<Field> {
   fields.all().sorted_by(field => (field.plot.a.y, field.plot.a.x))
 }
 
-pub fn quad(field: Field, view: View, year: F32) -> Quad {
-  is_near_its_time = field.life.born - 100 < year < field.life.falls + 100
-  Quad.square(view.turn(field.plot.middle()), if is_near_its_time { 58 } else { 0 })
+pub fn quad(field: Field, view: View, years_around: fn(Vec2) -> Period) -> Quad {
+  is_due = years_around(field.plot.middle()).meets(field.life.born - 100, field.life.falls + 100)
+  Quad.square(view.turn(field.plot.middle()), if is_due { 58 } else { 0 })
 }
 
 pub fn color_at(field: Field, view: View, at: Vec2, year: F32, cold: F32) -> Rgba {

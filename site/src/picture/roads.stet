@@ -9,7 +9,7 @@ import ./brush { ink }
 import ./shapes { segment, stroke_if }
 import ./view { View }
 import ./water { to_shore }
-import ./years { YearMap }
+import ./years { Period, YearMap }
 
 const margin: F32 = 3
 
@@ -17,14 +17,16 @@ const dust = srgb(0xe0cfa0)
 const paving = srgb(0xb3a9a6)
 const planks = srgb(0xa8683c)
 
+pub fn quad(lane: Lane, view: View, years_around: fn(Vec2) -> Period) -> Quad {
+  is_due = years_around(lane.from).meets(lane.year - 300, lane.year + 300)
+  stroke_if(is_due, view.turn(lane.from), view.turn(lane.to), street_width + margin)
+}
+
 pub fn survey(edit pass: g.RenderPass, lanes: gpu.Buffer<Lane>, view: View, years: YearMap) {
   pass.draw_quads(
     lanes,
     :max,
-    lane => {
-      is_near_its_time = (years.year(lane.from) - lane.year).abs() < 300
-      stroke_if(is_near_its_time, view.turn(lane.from), view.turn(lane.to), street_width + margin)
-    },
+    lane => quad(lane, view, at => years.around(at)),
     (pixel, lane) => {
       at = view.turn(pixel.position_2d())
       progress = (years.year(at) - lane.year) / era_years

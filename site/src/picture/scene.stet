@@ -83,7 +83,7 @@ fn Scene.paint_ground(self, edit pass: g.RenderPass, years: YearMap) {
   pass.draw_quads(
     @fields,
     :premultiplied,
-    field => farmland.quad(field, @view, years.year(field.plot.middle())),
+    field => farmland.quad(field, @view, at => years.around(at)),
     (pixel, field) => {
       at = @view.turn(pixel.position_2d())
       year = years.year(at)

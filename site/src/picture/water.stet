@@ -6,7 +6,7 @@ import shading { Quad, Rgb, Rgba, Vec2, floor, fract, noise, rgba, smoothstep, s
 import ../history/river { OldBed, Reach, half_width, scar_years, step_years }
 import ./shapes { hash, segment, stroke_if }
 import ./view { View }
-import ./years { YearMap }
+import ./years { Period, YearMap }
 
 // The survey reaches this many paces beyond the water's edge.
 const margin: F32 = 6
@@ -17,6 +17,11 @@ const ice = srgb(0xa9d3ec)
 const bank = srgb(0x14304a)
 const silt = srgb(0xb9bb8a)
 
+pub fn reach_quad(reach: Reach, view: View, years_around: fn(Vec2) -> Period) -> Quad {
+  is_due = years_around(reach.from).meets(reach.year - 200, reach.year + 200)
+  stroke_if(is_due, view.turn(reach.from), view.turn(reach.to), half_width * 2 + margin)
+}
+
 pub fn survey_river(
   edit pass: g.RenderPass,
   reaches: gpu.Buffer<Reach>,
@@ -26,12 +31,7 @@ pub fn survey_river(
   pass.draw_quads(
     reaches,
     :max,
-    reach => stroke_if(
-      (years.year(reach.from) - reach.year).abs() < 200,
-      view.turn(reach.from),
-      view.turn(reach.to),
-      half_width * 2 + margin,
-    ),
+    reach => reach_quad(reach, view, at => years.around(at)),
     (pixel, reach) => {
       at = view.turn(pixel.position_2d())
 
@@ -44,6 +44,11 @@ pub fn survey_river(
   )
 }
 
+pub fn bed_quad(bed: OldBed, view: View, years_around: fn(Vec2) -> Period) -> Quad {
+  is_due = years_around(bed.from).meets(bed.year - 50, bed.year + scar_years)
+  stroke_if(is_due, view.turn(bed.from), view.turn(bed.to), half_width + margin)
+}
+
 pub fn survey_old_beds(
   edit pass: g.RenderPass,
   beds: gpu.Buffer<OldBed>,
@@ -53,12 +58,7 @@ pub fn survey_old_beds(
   pass.draw_quads(
     beds,
     :max,
-    bed => stroke_if(
-      -50 < years.year(bed.from) - bed.year < scar_years,
-      view.turn(bed.from),
-      view.turn(bed.to),
-      half_width + margin,
-    ),
+    bed => bed_quad(bed, view, at => years.around(at)),
     (pixel, bed) => {
       at = view.turn(pixel.position_2d())
       year = years.year(at)

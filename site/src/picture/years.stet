@@ -48,6 +48,17 @@ fn passage_at(rings: [Ring], at: Vec2) -> Passage {
   passage
 }
 
+// The years that the land is in, around one point.
+pub data Period { first: F32, last: F32 }
+
+// Whether any of them is between these two.
+pub fn Period.meets(self, from: F32, to: F32) -> Bool { from <= @last and @first <= to }
+
+fn Passage.period(self, base_year: F32) -> Period {
+  year = base_year + @eras * era_years
+  Period { first: year, last: year }
+}
+
 pub type YearMap { texture: g.Texture, base_year: F32 }
 
 pub fn YearMap.of_present(edit frame: g.Frame, storm: Storm) -> YearMap {
@@ -73,6 +84,11 @@ pub fn YearMap.of_flash(edit frame: g.Frame, strike: Strike) -> YearMap {
 pub fn YearMap.year(self, at: Vec2) -> F32 {
   found = @texture.sample(at / extent)
   @base_year + (found.r + found.g) * era_years
+}
+
+pub fn YearMap.around(self, at: Vec2) -> Period {
+  found = @texture.sample(at / extent)
+  Passage { eras: found.r + found.g }.period(@base_year)
 }
 
 pub fn YearMap.tremor(self, at: Vec2) -> F32 { @texture.sample(at / extent).b }
