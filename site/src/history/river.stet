@@ -13,7 +13,7 @@ pub const scar_years: F32 = 520
 const spacing: F32 = 8
 const overhang: F32 = 260
 
-// The river moves at most this many paces in a step.
+// A bend wears away at most this many paces of its bank in a step.
 const fastest_drift: F32 = 7
 
 // A short piece of the river, which drifts during the step that follows `year`. They're numbered

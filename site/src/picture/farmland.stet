@@ -1,6 +1,7 @@
 // A field, with its furrows and the hedge around it.
 import shading { Quad, Rgba, Vec2, direction, fract, sin, srgb }
 import ../history/fields { Field, Fields }
+import ../history/life { falling_years }
 import ./brush { Brush }
 import ./ground { snow }
 import ./roads { winding }
@@ -16,7 +17,7 @@ pub fn in_order(fields: Fields) -> List<Field> {
 }
 
 pub fn quad(field: Field, view: View, years_around: fn(Vec2) -> Period) -> Quad {
-  is_due = years_around(field.plot.middle()).meets(field.life.born - 100, field.life.falls + 100)
+  is_due = years_around(field.plot.middle()).meets(field.life.born, field.life.falls + falling_years)
   Quad.square(view.turn(field.plot.middle()), if is_due { 58 } else { 0 })
 }
 

@@ -18,7 +18,7 @@ const paving = srgb(0xb3a9a6)
 const planks = srgb(0xa8683c)
 
 pub fn quad(lane: Lane, view: View, years_around: fn(Vec2) -> Period) -> Quad {
-  is_due = years_around(lane.from).meets(lane.year - 300, lane.year + 300)
+  is_due = years_around(lane.from.mix(lane.to, 0.5)).meets(lane.year, lane.year + era_years)
   stroke_if(is_due, view.turn(lane.from), view.turn(lane.to), street_width + margin)
 }
 

@@ -18,7 +18,7 @@ const bank = srgb(0x14304a)
 const silt = srgb(0xb9bb8a)
 
 pub fn reach_quad(reach: Reach, view: View, years_around: fn(Vec2) -> Period) -> Quad {
-  is_due = years_around(reach.from).meets(reach.year - 200, reach.year + 200)
+  is_due = years_around(reach.from.mix(reach.to, 0.5)).meets(reach.year, reach.year + step_years)
   stroke_if(is_due, view.turn(reach.from), view.turn(reach.to), half_width * 2 + margin)
 }
 
@@ -45,7 +45,7 @@ pub fn survey_river(
 }
 
 pub fn bed_quad(bed: OldBed, view: View, years_around: fn(Vec2) -> Period) -> Quad {
-  is_due = years_around(bed.from).meets(bed.year - 50, bed.year + scar_years)
+  is_due = years_around(bed.from.mix(bed.to, 0.5)).meets(bed.year, bed.year + scar_years)
   stroke_if(is_due, view.turn(bed.from), view.turn(bed.to), half_width + margin)
 }
 

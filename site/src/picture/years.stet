@@ -14,6 +14,10 @@ pub const wake: F32 = 120
 // The map has one texel for each square of this many paces.
 const texel = 4
 
+// All of a field, or of a piece of lane or river, is within this many paces of its middle, with
+// a few texels to spare.
+const nearby: F32 = 90
+
 pub data Ring { center: Vec2, radius: F32 }
 
 // The rings that are in the valley, newest first.
@@ -27,36 +31,41 @@ pub fn rings_of(storm: Storm) -> List<Ring> {
 // How many paces the ring has gone past a point.
 pub fn Ring.past(self, at: Vec2) -> F32 { @radius - (at - @center).length() }
 
-// What the thunder has done to a place. `eras` counts from the settled era, and `tremor` swings
-// between -1 and 1 just behind a ring.
-pub data Passage { eras: F32 = 0, tremor: F32 = 0 }
+// What the thunder has done to a place. `eras` counts from the settled era, and no place nearby
+// differs from that by more than `spread`. `tremor` swings between -1 and 1 just behind a ring.
+pub data Passage { eras: F32 = 0, spread: F32 = 0, tremor: F32 = 0 }
 
 // This is Storm.era_at, smoothed over each ring's wake.
 fn passage_at(rings: [Ring], at: Vec2) -> Passage {
   var passage = Passage {}
-  var farthest: F32 = 0
+  var farthest = -nearby
   for ring in rings {
     past = ring.past(at)
-    if past > farthest { passage.tremor += (past * 0.11).sin() * exp(-past / 45) }
+    if past > max(farthest, 0) { passage.tremor += (past * 0.11).sin() * exp(-past / 45) }
 
-    // An era arrives with its own ring or any newer one. The change begins a little way behind the
-    // ring, so that blending texels can't carry it ahead.
+    // An era arrives with its own ring or any newer one.
     farthest = max(farthest, past)
-    passage.eras += smoothstep(texel * 1.5, wake, farthest)
+    passage.eras += arrived(farthest)
+    passage.spread += arrived(farthest + nearby) - arrived(farthest - nearby)
   }
 
   passage
 }
 
-// The years that the land is in, around one point.
+// How much of an era has come, this many paces behind its ring. The change begins a little way
+// behind, so that blending texels can't carry it ahead.
+fn arrived(past: F32) -> F32 { smoothstep(texel * 1.5, wake, past) }
+
+// Every place near some point is in one of these years.
 pub data Period { first: F32, last: F32 }
 
 // Whether any of them is between these two.
 pub fn Period.meets(self, from: F32, to: F32) -> Bool { from <= @last and @first <= to }
 
+// This has a year of slack for rounding.
 fn Passage.period(self, base_year: F32) -> Period {
-  year = base_year + @eras * era_years
-  Period { first: year, last: year }
+  (year, leeway) = (base_year + @eras * era_years, @spread * era_years + 1)
+  Period { first: year - leeway, last: year + leeway }
 }
 
 pub type YearMap { texture: g.Texture, base_year: F32 }
@@ -69,7 +78,7 @@ pub fn YearMap.of_present(edit frame: g.Frame, storm: Storm) -> YearMap {
       passage = passage_at(rings.items(), pixel.uv * extent)
 
       // One channel has too few digits for the whole eras and the fraction together.
-      rgba(floor(passage.eras), fract(passage.eras), passage.tremor, 0)
+      rgba(floor(passage.eras), fract(passage.eras), passage.tremor, passage.spread)
     })
   })
 
@@ -86,9 +95,11 @@ pub fn YearMap.year(self, at: Vec2) -> F32 {
   @base_year + (found.r + found.g) * era_years
 }
 
+// One ring may bring centuries within a few paces. So to ask whether a thing that lies flat needs
+// drawing, use this and not the year at one point.
 pub fn YearMap.around(self, at: Vec2) -> Period {
   found = @texture.sample(at / extent)
-  Passage { eras: found.r + found.g }.period(@base_year)
+  Passage { eras: found.r + found.g, spread: found.a }.period(@base_year)
 }
 
 pub fn YearMap.tremor(self, at: Vec2) -> F32 { @texture.sample(at / extent).b }
