@@ -172,6 +172,13 @@ test "the first touch turns the sound on, and a button mutes it" {
   expect tab.is_visible("Listen")
 }
 
+test "rain that a touch starts can be muted in a browser with no GPU" {
+  tab = open_tab("/")
+  strike(tab, land.doorstep)
+  tab.click("Mute")
+  expect tab.is_visible("Listen")
+}
+
 fn captions_on(tab: BrowserTab) -> List<Text> { tab.texts(css(".year, .coming")) }
 
 test "the captions count down to the thunder, and tell what it brought" {
