@@ -179,6 +179,21 @@ test "rain that a touch starts can be muted in a browser with no GPU" {
   expect tab.is_visible("Listen")
 }
 
+test "the sound can be muted, however it started and whatever became of the GPU" {
+  set_time_limit(20m)
+  tab = open_valley()
+  if each(true, false) { strike(tab, land.doorstep) } else { tab.press("space") }
+  tab.lose_gpu(missing_for: 5s)
+
+  // It's lost, then found to be missing, and then back.
+  for _ in 0..10 {
+    wait(1s)
+    expect tab.is_visible("Mute")
+  }
+
+  expect tab.is_visible(css(".year"))
+}
+
 fn captions_on(tab: BrowserTab) -> List<Text> { tab.texts(css(".year, .coming")) }
 
 test "the captions count down to the thunder, and tell what it brought" {
