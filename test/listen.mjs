@@ -63,7 +63,7 @@ async function play() {
   const porch = { clientX: 118.8, clientY: 73.5, pointerId: 1, isPrimary: true, bubbles: true };
   const strikePorch = () => send(new PointerEvent("pointerdown", porch));
 
-  while (!document.querySelector("button")) await recorder.frame();
+  while (!document.querySelector("header")) await recorder.frame();
   await recorder.frame();
   await recorder.frame();
   strikeHill();

@@ -90,12 +90,10 @@ view Page(seed: u32? = none) at "/" {
       on.pointerup={sound.wake()}
       on.keydown={if event.key == " " { strike_hill() }}
     ></canvas>
-    if @has_gpu == true {
-      <Lettering captions={Captions(@world, @sheet)}/>
-      <button on.click={sound.toggle()}>
-        if sound.is_on { "Mute" } else { "Listen" }
-      </button>
-    }
+    if @has_gpu == true { <Lettering captions={Captions(@world, @sheet)}/> }
+    <button on.click={sound.toggle()}>
+      if sound.is_on { "Mute" } else { "Listen" }
+    </button>
     if @has_gpu == false { <p class="notice">"This page needs WebGPU."</p> }
   </main>
 }
