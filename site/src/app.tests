@@ -217,6 +217,20 @@ test "the captions count down to the thunder, and tell what it brought" {
   expect tab.has_text(css(".news"), "The pear tree is gone. The house has a new wing.")
 }
 
+test "the arrow keys aim the bolt that Space calls" {
+  set_time_limit(20m)
+  tab = open_valley()
+  for _ in 0..20 { tab.press("right") }
+  for _ in 0..11 { tab.press("down") }
+  tab.press("space")
+  wait(1s)
+  expect tab.texts(css(".year")) == ["1650"]
+
+  // The mark is at (1200, 740), which is 13 paces from the porch.
+  mark = tab.bounding_box(css(".aim"))
+  expect ((mark.x + mark.width / 2).round(), (mark.y + mark.height / 2).round()) == (600, 370)
+}
+
 test "the valley keeps its year when the GPU is taken away and comes back" {
   set_time_limit(20m)
   tab = open_valley()
