@@ -69,6 +69,18 @@ button:hover { background: var(--night); }
   border-radius: 1em;
 }
 
+/* The place that Space will strike. */
+.aim {
+  position: fixed;
+  width: 1.4rem;
+  height: 1.4rem;
+  transform: translate(-50%, -50%);
+  border: 2px solid var(--paper);
+  border-radius: 50%;
+  outline: 2px solid var(--night);
+  pointer-events: none;
+}
+
 header {
   position: absolute;
   left: 1.4rem;

@@ -2,12 +2,12 @@
 import browser
 import gpu
 import graphics
-import shading { vec2 }
-import ./captions { Captions, Lettering }
+import shading { Vec2, vec2 }
+import ./captions { Aim, Captions, Lettering }
 import ./history/land { place_of }
 import ./picture/painter { Painter }
 import ./picture/view { View }
-import ./rules/places { hill }
+import ./rules/places { Place, hill }
 import ./sound { BrowserSpeaker, Speaker }
 import ./world { World }
 
@@ -15,6 +15,9 @@ with Speaker = BrowserSpeaker {}
 
 // A hidden tab gets no frames, and the storm waits for it to come back.
 const longest_frame_ms = 500
+
+// An arrow key moves the aim by this many paces.
+const aim_step: F32 = 40
 
 var has_gpu: Bool? = none
 
@@ -52,15 +55,20 @@ view Page(seed: u32? = none) at "/" {
   var screen: HTMLCanvasElement? = none
   var sheet = View(1600, 1000)
 
+  // Space strikes the hill until an arrow key has been pressed.
+  var aim: Place? = none
+
   fn touch(event: PointerEvent) {
     uv = vec2(F32(event.x / max(event.width, 1.0)), F32(event.y / max(event.height, 1.0)))
     @world.call_bolt(place_of(@sheet.point_at(uv)))
   }
 
-  fn strike_hill() {
+  fn strike_aim() {
     sound.wake()
-    @world.call_bolt(hill)
+    @world.call_bolt(@aim else hill)
   }
+
+  fn move_aim(way: Vec2) { @aim = @sheet.nudge(@aim else hill, way * aim_step) }
 
   task play {
     run while @has_gpu == true and @screen is some(canvas)
@@ -82,15 +90,23 @@ view Page(seed: u32? = none) at "/" {
   <main>
     <canvas
       role="img"
-      aria-label="A valley in the rain. Touch it to call down lightning, or press Space to strike the hill."
+      aria-label="A valley in the rain. Touch it to call down lightning, or aim with the arrow keys and press Space."
       tabindex="0"
       autofocus
       on.mount={@screen = element}
       on.pointerdown={touch(event)}
       on.pointerup={sound.wake()}
-      on.keydown={if event.key == " " { strike_hill() }}
+      on.keydown={match event.key {
+        " " => strike_aim()
+        "ArrowLeft" => move_aim(vec2(-1, 0))
+        "ArrowRight" => move_aim(vec2(1, 0))
+        "ArrowUp" => move_aim(vec2(0, -1))
+        "ArrowDown" => move_aim(vec2(0, 1))
+        else => {}
+      }}
     ></canvas>
     if @has_gpu == true { <Lettering captions={Captions(@world, @sheet)}/> }
+    if @aim is some(aim) { <Aim place={aim} view={@sheet}/> }
     <button on.click={sound.toggle()}>
       if sound.is_on { "Mute" } else { "Listen" }
     </button>

@@ -4,7 +4,7 @@ import ./history/calendar { year_of }
 import ./history/land { doorstep, place_of, point_of }
 import ./history/news
 import ./picture/view { View }
-import ./rules/places { ms_per_pace, porch }
+import ./rules/places { Place, ms_per_pace, porch }
 import ./rules/storm { Storm }
 import ./world { World }
 
@@ -50,6 +50,12 @@ fn ring_labels(storm: Storm, view: View) -> List<Label> {
     if to_go < 0 or storm.era_at(place_of(at)) > strike.era { return none }
     label_at("{year_of(strike.era)}", at, view)
   })
+}
+
+// Marks the place that Space will strike.
+pub view Aim(place: Place, view: View) {
+  label = label_at("", point_of(place), view)
+  <span class="aim" style.left="{label.left}%" style.top="{label.top}%"></span>
 }
 
 pub view Lettering(captions: Captions) {

@@ -2,7 +2,8 @@
 // runs down the sheet, so that the hill and the porch are both in sight. Trees and houses stand
 // upright either way.
 import shading { Camera2d, Vec2, saturate, vec2 }
-import ../history/land { extent }
+import ../history/land { extent, place_of, point_of }
+import ../rules/places { Place }
 
 // Whatever the window's shape, it shows at least this many paces of the valley.
 const least_length = 1200
@@ -34,6 +35,12 @@ pub fn View.turn(self, at: Vec2) -> Vec2 {
 pub fn View.point_at(self, uv: Vec2) -> Vec2 { @turn(@camera.top_left + uv * @camera.size) }
 
 pub fn View.uv_of(self, at: Vec2) -> Vec2 { (@turn(at) - @camera.top_left) / @camera.size }
+
+// Moves a place by so many paces on the sheet, as far as the window and the valley allow.
+pub fn View.nudge(self, place: Place, offset: Vec2) -> Place {
+  uv = @uv_of(point_of(place)) + offset / @camera.size
+  place_of(@point_at(uv.map(saturate)))
+}
 
 // How much of a pixel a shape covers, when its edge is this many paces away. Inside is negative.
 pub fn View.cover(self, distance: F32) -> F32 { saturate(0.5 - distance / @pixel) }

@@ -8,3 +8,32 @@ test "any window shows both the hill and the porch" (width: Pixels, height: Pixe
     expect (view.point_at(uv) - at).length() < 1
   }
 }
+
+type Percent = Int where 0 <= it <= 100
+
+test "steps of 40 paces lead from the hill to any place that a finger can touch" (
+  width: Pixels,
+  height: Pixels,
+  across: Percent,
+  down: Percent,
+) {
+  view = View(width, height)
+  touched = point_of(place_of(view.point_at(vec2(F32(across), F32(down)) / 100)))
+  var aim = places.hill
+  for _ in 0..80 {
+    to_go = view.turn(touched - point_of(aim))
+    if to_go.x.abs() > 20 {
+      aim = view.nudge(aim, vec2(shading.sign(to_go.x) * 40, 0))
+    } else if to_go.y.abs() > 20 {
+      aim = view.nudge(aim, vec2(0, shading.sign(to_go.y) * 40))
+    }
+  }
+
+  expect (point_of(aim) - touched).length() < 30
+}
+
+test "the aim stops at the window's edge" {
+  view = View(1000, 1000)
+  expect view.nudge(Place { x: 210, y: 20 }, vec2(-40, 0)) == Place { x: 200, y: 20 }
+  expect view.nudge(Place { x: 210, y: 20 }, vec2(0, -40)) == Place { x: 210, y: 0 }
+}
