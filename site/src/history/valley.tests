@@ -146,3 +146,14 @@ test "forgetting keeps all that stands in the oldest year on the map" {
   expect standing_in(valley, 1750) == standing
   expect valley.river.reaches[0].year == 1740 and valley.lanes.all[0].year == 1700
 }
+
+test "seed 10 never has two towns of one name" {
+  set_time_limit(120s)
+  var valley = Valley(10)
+  for era in 1..=70 {
+    valley.forget_before(era - 1)
+    valley.grow()
+    names = valley.towns.filter(town => town.is_lived_in(F32(year_of(era)))).map(town => town.name)
+    expect Set.of(names).size == names.size
+  }
+}
