@@ -57,7 +57,7 @@ pub fn settle(edit towns: List<Town>, edit rng: Rng, lattice: Lattice, year: F32
   sites = List.filled_by(7, _ => vec2(between(edit rng, 150, 1450), between(edit rng, 130, 870)))
   best = sites.max_by(site => appeal(site, towns, year)) else panic("there are seven sites")
   at = lattice.corners[lattice.corner_near(best)]
-  name = name_starts[rng.below(name_starts.size)] + name_ends[rng.below(name_ends.size)]
+  name = new_name(edit rng, towns, year)
   towns.push(Town {
     name,
     at,
@@ -69,6 +69,17 @@ pub fn settle(edit towns: List<Town>, edit rng: Rng, lattice: Lattice, year: F32
     span: between(edit rng, 650, 1150),
     greatest_radius: between(edit rng, 85, 200),
   })
+}
+
+// If a name is taken, the settlers try the next one that ends the same way.
+fn new_name(edit rng: Rng, towns: [Town], year: F32) -> Text {
+  (start, end) = (rng.below(name_starts.size), rng.below(name_ends.size))
+  for k in 0..name_starts.size {
+    name = name_starts[(start + k) % name_starts.size] + name_ends[end]
+    if not towns.any(town => town.is_lived_in(year) and town.name == name) { return name }
+  }
+
+  panic("there are more names than living towns")
 }
 
 // Settlers want elbow room, and to be near the river but not in its way.
