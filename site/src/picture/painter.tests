@@ -69,7 +69,7 @@ test "a flash over banded land shows, spot for spot, what its thunder leaves" {
 fn jolt_of_flash(tab: BrowserTab) -> F32 {
   few = List.filled_by(34, k => spots[k * 7])
   before = few.map(at => light_at(tab, at).g)
-  strike_in_sight(tab, vec2(1, 1))
+  strike_in_sight(tab, vec2(3, 3))
   var jolt: F32 = 0
   for k, at in few { jolt += (light_at(tab, at).g - before[k]).abs() }
   jolt
@@ -80,7 +80,9 @@ test "flashes are dimmer as soon as the device asks for reduced motion" {
   tab = open_valley()
   run(tab, 500ms)
   full = jolt_of_flash(tab)
+  full_bolt = light_at(tab, vec2(3, 3)).g
   run(tab, 3s)
   tab.set_reduced_motion(true)
   expect 0.25 < jolt_of_flash(tab) / full < 0.45
+  expect light_at(tab, vec2(3, 3)).g < full_bolt * 0.7
 }
