@@ -55,6 +55,7 @@ fn ring_labels(storm: Storm, view: View) -> List<Label> {
 // Marks the place that Space will strike.
 pub view Aim(place: Place, view: View) {
   label = label_at("", point_of(place), view)
+
   <span class="aim" style.left="{label.left}%" style.top="{label.top}%"></span>
 }
 

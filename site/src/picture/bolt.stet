@@ -40,8 +40,8 @@ fn add_crooked(edit streaks: List<Streak>, edit rng: Rng, streak: Streak) {
   }
 }
 
-pub fn draw(edit pass: g.RenderPass, strike: Strike, view: View, seconds: F32) {
-  strength = smoothstep(lasts_seconds, 0.45, seconds)
+pub fn draw(edit pass: g.RenderPass, strike: Strike, view: View, seconds: F32, brightness: F32) {
+  strength = smoothstep(lasts_seconds, 0.45, seconds) * brightness
   pass.draw_quads(
     gpu.Buffer.of(streaks_of(strike, view)),
     :add,

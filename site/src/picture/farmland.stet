@@ -17,7 +17,8 @@ pub fn in_order(fields: Fields) -> List<Field> {
 }
 
 pub fn quad(field: Field, view: View, years_around: fn(Vec2) -> Period) -> Quad {
-  is_due = years_around(field.plot.middle()).meets(field.life.born, field.life.falls + falling_years)
+  is_due =
+    years_around(field.plot.middle()).meets(field.life.born, field.life.falls + falling_years)
   Quad.square(view.turn(field.plot.middle()), if is_due { 58 } else { 0 })
 }
 

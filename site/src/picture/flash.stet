@@ -38,9 +38,7 @@ fn contrast(picture: g.Texture, x: Int, y: Int, reach: Int) -> F32 {
 
 // How much of the picture is the flash's, this many seconds after the strike. It holds for longer
 // than the storm takes to recharge, so quick strikes make one long flash and not a flicker.
-pub fn glare(seconds: F32, is_gentle: Bool) -> F32 {
-  smoothstep(2.6, 0.7, seconds).powi(2) * (if is_gentle { 0.35 } else { 1 })
-}
+pub fn glare(seconds: F32) -> F32 { smoothstep(2.6, 0.7, seconds).powi(2) }
 
 // `awaited` is 1 until the flash's thunder comes, and falls to 0 in its wake.
 pub fn over(present: Rgb, plate: Rgba, glaring: F32, seconds: F32, awaited: F32) -> Rgb {

@@ -50,9 +50,14 @@ pub fn Painter.paint(edit self, canvas: HTMLCanvasElement, view: View, world: Wo
     @paint_storm(edit pass, present, years, view, world)
     scene.paint_birds(edit pass, gpu.Buffer.of(rings_of(storm)), years, clock_of(storm))
     if storm.strikes.last() is some(strike) and seconds_since_strike(storm) < bolt.lasts_seconds {
-      bolt.draw(edit pass, strike, view, seconds_since_strike(storm))
+      bolt.draw(edit pass, strike, view, seconds_since_strike(storm), @brightness())
     }
   })
+}
+
+// How bright the lightning is, in both the flash and the bolt.
+fn Painter.brightness(self) -> F32 {
+  if @is_gentle { 0.35 } else { 1 }
 }
 
 // Lays the storm's light over the picture of the present.
@@ -67,7 +72,7 @@ fn Painter.paint_storm(
   (storm, land) = (world.storm, world.valley.land)
   rings = gpu.Buffer.of(rings_of(storm))
   (time, seconds) = (clock_of(storm), seconds_since_strike(storm))
-  (glare, year_shown) = (flash.glare(seconds, @is_gentle), F32(year_of(storm.newest_era())))
+  (glare, year_shown) = (flash.glare(seconds) * @brightness(), F32(year_of(storm.newest_era())))
   plate = @plate
   pass.fill(pixel => {
     at = view.point_at(pixel.uv)
