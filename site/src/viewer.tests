@@ -2,6 +2,7 @@
 import shading { Vec2 }
 import test_tabs { BrowserTab, TestColor, css, open_blank_tab, wait }
 import ./history/valley { Valley }
+import ./picture/view { View }
 
 // The window shows the whole valley, at two paces to a pixel.
 pub fn open_valley() -> BrowserTab {
@@ -15,6 +16,17 @@ pub fn open_valley() -> BrowserTab {
   tab
 }
 
+// Opens any seed in any window, with drawing off and no time gone by.
+pub fn open_seed(seed: Int, width: Int = 960, height: Int = 600) -> BrowserTab {
+  tab = open_blank_tab()
+  tab.add_gpu()
+  tab.resize(width, height)
+  tab.set_frame_rate(10)
+  tab.visit("/?seed={seed}")
+  tab.set_gpu_drawing(false)
+  tab
+}
+
 // Lets time pass, and draws only the last of it.
 pub fn run(tab: BrowserTab, time: Duration) {
   tab.set_gpu_drawing(false)
@@ -25,6 +37,21 @@ pub fn run(tab: BrowserTab, time: Duration) {
 
 pub fn strike(tab: BrowserTab, at: Vec2) {
   tab.point_at(css("canvas"), F64(at.x / 2), F64(at.y / 2))
+  tab.pointer_down()
+  tab.pointer_up()
+}
+
+// The pixel that shows a point of the valley, in a window of any shape.
+pub fn pixel_of(tab: BrowserTab, at: Vec2) -> (F64, F64) {
+  window = tab.bounding_box(css("canvas"))
+  uv = View(window.width.to_int_clamped(), window.height.to_int_clamped()).uv_of(at).to_f64()
+  (uv.x * window.width, uv.y * window.height)
+}
+
+// This is `strike` for a window of any shape.
+pub fn touch(tab: BrowserTab, at: Vec2) {
+  (x, y) = pixel_of(tab, at)
+  tab.point_at(css("canvas"), x, y)
   tab.pointer_down()
   tab.pointer_up()
 }
