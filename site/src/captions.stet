@@ -2,8 +2,9 @@
 import shading { Vec2, vec2 }
 import ./history/calendar { year_of }
 import ./history/land { doorstep, place_of, point_of }
-import ./history/news
+import ./news
 import ./picture/view { View }
+import ./rules/bulletin { Line }
 import ./rules/places { Place, ms_per_pace, porch }
 import ./rules/storm { Storm }
 import ./world { World }
@@ -17,11 +18,27 @@ pub fn Captions.new(world: World, view: View) -> Captions {
   era = world.storm.era_at(porch)
   Captions {
     year: year_of(era),
-    news: news.of_era(world.valley, era).join(" "),
+    news: news_lines(world, view).map(line => dated(line, era)).join(" "),
     coming: countdown(world.storm),
     towns: town_labels(world, view),
     rings: ring_labels(world.storm, view),
   }
+}
+
+// The news from home comes first, and then the valley's.
+fn news_lines(world: World, view: View) -> List<Line> {
+  // Nothing is told before thunder has brought it, both to its own place and to the porch.
+  claim every line in result {
+    line.era <= world.storm.era_at(line.subject) and line.era <= world.storm.era_at(porch)
+  }
+
+  (valley, era) = (world.valley, world.storm.era_at(porch))
+  lines = news.of_home(valley, era, view) + world.bulletin.shown() + news.of_winter(valley, era)
+  lines.filter(line => line.has_come(world.storm))
+}
+
+fn dated(line: Line, porch_era: Int) -> Text {
+  if line.era == porch_era { line.text } else { "{year_of(line.era)}: {line.text}" }
 }
 
 fn countdown(storm: Storm) -> Text {

@@ -4,10 +4,10 @@
 import shading { Quad, Rgba, Vec2, vec2 }
 import ./history/calendar { era_years, year_of }
 import ./history/lanes { Lane }
-import ./history/news
 import ./history/river { OldBed, Reach }
 import ./history/towns { Town }
 import ./history/valley { Valley }
+import ./news
 import ./picture/farmland
 import ./picture/figures { figures_of }
 import ./picture/home { pieces_of }
@@ -82,5 +82,7 @@ pub fn expect_same_look(valley: Valley, shown: Valley, era: Int) {
   expect beds_of(valley, year) == beds_of(shown, year)
   expect lanes_of(valley, year) == lanes_of(shown, year)
   expect towns_of(valley, year) == towns_of(shown, year)
-  expect news.of_era(valley, era) == news.of_era(shown, era)
+  expect news.of_home(valley, era, View(1600, 1000)) == news.of_home(shown, era, View(1600, 1000))
+  expect news.of_towns(valley, era) == news.of_towns(shown, era)
+  expect news.of_winter(valley, era) == news.of_winter(shown, era)
 }

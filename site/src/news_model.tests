@@ -117,7 +117,7 @@ test "in any storm, the news is just what the model says" {
   set_time_limit(10m)
   seed = u32(each(0..12))
   var world = World(seed), record = Record { valley: Valley(seed) }, rng = random.new(seed)
-  for bolts in [rng.below(5), 30, rng.below(12), 30] {
+  for bolts in [rng.below(5), 30, rng.below(12), 30, 40] {
     far = Place { x: rng.below(1601), y: rng.below(1001) }
     for _ in 0..bolts {
       world.call_bolt(far)

@@ -1,6 +1,8 @@
 // The world: a storm over a valley, and the bolts that the viewer and the storm itself call down.
 import ./history/calendar { keeps_order, year_of }
 import ./history/valley { Valley }
+import ./news
+import ./rules/bulletin { Bulletin }
 import ./rules/places { Place, hill, paces_between, porch }
 import ./rules/storm { Storm, ages_by_thunder, crosses, recharge_ms }
 
@@ -18,6 +20,7 @@ const most_rings = 48
 pub type World {
   pub readonly storm: Storm = Storm(),
   pub readonly valley: Valley,
+  pub readonly bulletin: Bulletin = Bulletin(),
   called: List<Place> = [],
   next_bolt: Int = first_bolt_ms,
 }
@@ -30,6 +33,17 @@ pub type World {
   // The storm's own bolt waits out its patience after the last, and is never further off than that.
   claim every strike in @storm.strikes { @next_bolt >= strike.time + patience_ms }
   claim @next_bolt <= @storm.now + patience_ms
+  // A town's line is told as soon as thunder has brought it, and no sooner.
+  claim every line in @bulletin.told {
+    line.era <= min(@storm.era_at(porch), @storm.era_at(line.subject))
+  }
+  claim every line in @bulletin.waiting {
+    min(@storm.era_at(porch), @storm.era_at(line.subject)) < line.era <= @valley.era
+  }
+  // The lines wait in the order of their years.
+  claim every later in 0..@bulletin.waiting.size {
+    every k in 0..later { @bulletin.waiting[k].era <= @bulletin.waiting[later].era }
+  }
 
 pub fn World.new(seed: u32) -> World { World { valley: Valley(seed) } }
 
@@ -94,6 +108,17 @@ pub fn World.step(edit self, ms: Size) -> List<Rumble> {
     @valley.agrees(old @valley, F32(year_of(era)))
   }
 
+  // Each bolt posts its era's news of the towns. A line waits until it comes, is told once, and
+  // stays until the porch's year changes.
+  spec waited = old @bulletin.waiting
+  claim @bulletin.waiting
+    == waited.filter(line => not line.has_come(@storm))
+      + (if is_due and is_charged { news.of_towns(@valley, @valley.era) } else { [] })
+  claim @bulletin.told
+    == (if @storm.era_at(porch) == before.era_at(porch) { old @bulletin.told } else { [] })
+      + waited.filter(line => line.has_come(@storm))
+
+  porch_era = @storm.era_at(porch)
   heard = @storm.roll(ms)
   rumbles = heard.map(strike => Rumble {
     paces: paces_between(strike.place, porch),
@@ -103,6 +128,8 @@ pub fn World.step(edit self, ms: Size) -> List<Rumble> {
   prove (any rumble in rumbles { not rumble.is_echo })
     == any strike in heard { not @storm.is_overtaken(strike) }
   @storm.settle()
+  if @storm.era_at(porch) != porch_era { @bulletin.clear_told() }
+  @bulletin.catch_up(@storm)
   prove is_charged == every strike in @storm.strikes { now - strike.time >= recharge_ms }
   @strike_if_due()
   rumbles
@@ -123,5 +150,6 @@ fn World.strike_if_due(edit self) {
     @next_bolt = @storm.now + patience_ms
     @valley.forget_before(@storm.settled_era)
     @valley.grow()
+    @bulletin.post(news.of_towns(@valley, @valley.era))
   }
 }
