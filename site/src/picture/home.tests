@@ -1,5 +1,6 @@
 import ../history/calendar { year_of }
-import ../history/river { half_width }
+import ../history/river { River, half_width, step_years }
+import ../history/land { Land }
 import ../history/valley { Valley }
 import ./shapes { segment }
 import ./architecture
@@ -33,4 +34,69 @@ test "on a phone, seeds 12 and 5 have no water under the wing" {
   }
 
   expect valley.homestead.rooms.any(room => room.part == :wing and room.building.life.goes_on())
+}
+
+// A hall, a wing, a tower, the porch and pear trees. No age makes a room's floor any wider.
+fn whole_home() -> List<Piece> {
+  var valley = Valley(1)
+  while valley.era < 2 { valley.grow() }
+  expect Set.of(valley.homestead.rooms.map(room => room.part)).size == 3
+  pieces_of(valley.homestead)
+}
+
+// Every course that the river takes in its first 5,700 years. A pond lies where one of them ran,
+// and is no wider.
+fn courses_of(seed: u32, visit: fn(Vec2, Vec2)) {
+  land = Land(seed)
+  var river = River(land)
+  for era in -14..100 {
+    year = F32(year_of(era))
+    river.flow(land, year)
+    river.forget_before(year + step_years)
+    for reach in river.reaches {
+      visit(reach.from, reach.to)
+      visit(reach.from + reach.from_drift, reach.to + reach.to_drift)
+    }
+  }
+}
+
+test "no river or pond comes under any floor, in a tall window or a wide one" {
+  set_time_limit(10m)
+  pieces = whole_home()
+  floors = [View(390, 800), View(960, 600)].flat_map(
+    view => pieces.flat_map(piece => floor_of(piece, view))
+  )
+  for seed in 0..30 {
+    courses_of(u32(seed), (from, to) => {
+      if (from - doorstep).length() < 250 {
+        expect floors.all(at => segment(at, from, to) > half_width)
+      }
+    })
+  }
+}
+
+test "windows of every shape show the whole of the house and the pear tree" {
+  set_time_limit(120s)
+  pieces = whole_home()
+  for (width, height) in [
+    (1, 8000), (320, 900), (390, 800), (799, 800), (800, 800), (960, 600), (800, 390), (8000, 1),
+  ] {
+    view = View(width, height)
+    for piece in pieces {
+      setting = Setting {
+        foot: view.turn(piece.at(view)),
+        pixel: 1,
+        time: 0,
+        year: 1700,
+        cold: 0,
+        tremor: 0,
+      }
+
+      quad = piece.quad(setting)
+      for corner in [quad.center - quad.across - quad.down, quad.center + quad.across + quad.down] {
+        uv = view.uv_of(view.turn(corner))
+        expect 0 <= uv.x <= 1 and 0 <= uv.y <= 1
+      }
+    }
+  }
 }
