@@ -23,18 +23,20 @@ pub fn pieces_of(homestead: Homestead) -> List<Piece> {
 pub fn Piece.at(self, view: View) -> Vec2 {
   // The house stays upright when the valley is turned, so this is measured on the sheet.
   from_porch = match self {
-    :room(room) => offset_of(room)
+    :room(room) => offset_of(room, view)
     :porch => vec2(0, 0)
-    :pear(_) => pear.offset
+    :pear(_) => if view.is_tall { vec2(98, -64) } else { vec2(98, 16) }
   }
 
   doorstep + view.turn(from_porch)
 }
 
-fn offset_of(room: Room) -> Vec2 {
+// In a tall window the river's plain begins just left of the hall. So the wing goes to the right
+// of the porch, and the pear tree stands behind it.
+fn offset_of(room: Room, view: View) -> Vec2 {
   match room.part {
     :hall => vec2(-78, 0)
-    :wing => vec2(-154, 0)
+    :wing => if view.is_tall { vec2(60, 0) } else { vec2(-154, 0) }
     :tower => vec2(-20, -2)
   }
 }

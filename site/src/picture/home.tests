@@ -1,7 +1,9 @@
+import test_tabs { css, wait }
 import ../history/calendar { year_of }
 import ../history/river { River, half_width, step_years }
 import ../history/land { Land }
 import ../history/valley { Valley }
+import ../viewer { is_water, open_seed, run, touch }
 import ./shapes { segment }
 import ./architecture
 
@@ -34,6 +36,21 @@ test "on a phone, seeds 12 and 5 have no water under the wing" {
   }
 
   expect valley.homestead.rooms.any(room => room.part == :wing and room.building.life.goes_on())
+}
+
+test "on a phone, the wing is drawn right of the porch, across the house from the river"
+    with test_tabs {
+  set_time_limit(20m)
+  tab = open_seed(12, width: 390, height: 800)
+  tab.set_frame_rate(2)
+  wait(1s)
+  for _ in 0..4 { touch(tab, doorstep) }
+  run(tab, 17s)
+  expect tab.texts(css(".year")) == ["1800"]
+
+  // These are the wing's two lit windows, and the bend of the river that lies left of the hall.
+  for x in [308.0, 320.0] { expect tab.color_at(css("canvas"), x, 586.0).r > 230 }
+  expect is_water(tab.color_at(css("canvas"), 199.0, 600.0))
 }
 
 // A hall, a wing, a tower, the porch and pear trees. No age makes a room's floor any wider.

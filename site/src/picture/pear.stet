@@ -10,9 +10,6 @@ import ./ground { snow }
 import ./setting { Setting }
 import ./shapes { box, ellipse, hash, segment }
 
-// How far it stands from the porch, on the sheet.
-pub const offset = vec2(98, 16)
-
 const full_height: F32 = 128
 const clumps = 13
 const golden_angle: F32 = 2.4
