@@ -1,4 +1,4 @@
-import test_tabs { BrowserTab, css, wait }
+import test_tabs { BoundingBox, BrowserTab, css, wait }
 import ./history/land { hilltop }
 import ./viewer { open_seed, touch }
 
@@ -62,4 +62,54 @@ test "a town's news is told though its year went by in a ring's wake" with test_
   expect year_and_news(tab) == ["1850", "Someone has added a tower."]
   wait(1200ms)
   expect year_and_news(tab) == ["1850", "Someone has added a tower. 1800: Hartham is founded."]
+}
+
+fn boxes_of(tab: BrowserTab, selector: Str) -> List<BoundingBox> {
+  if tab.count(css(selector)) == 0 { [] } else { tab.bounding_boxes(css(selector)) }
+}
+
+fn expect_years_apart(tab: BrowserTab) {
+  boxes = boxes_of(tab, ".ring")
+  for k, a in boxes {
+    for b in boxes[..k] {
+      expect a.x + a.width <= b.x
+        or b.x + b.width <= a.x
+        or a.y + a.height <= b.y
+        or b.y + b.height <= a.y
+    }
+  }
+}
+
+test "under six quick bolts no two years overlap, and the leading ring keeps its own"
+    with test_tabs {
+  set_time_limit(20m)
+  (width, height) = each((960, 600), (390, 800))
+  tab = open_seed(1, width: width, height: height)
+  wait(1s)
+  for _ in 0..6 { touch(tab, hilltop) }
+  for _ in 0..115 {
+    wait(100ms)
+    expect_years_apart(tab)
+    year = tab.texts(css(".year"))[0].to_int() else panic("the year is a number")
+    if year < 1900 { expect tab.texts(css(".ring")).has("{year + 50}") }
+  }
+
+  expect tab.texts(css(".year, .ring")) == ["1900"]
+}
+
+fn expect_names_inside(tab: BrowserTab, width: Int, height: Int) {
+  // A browser lays things out in sixty-fourths of a pixel.
+  slack = 1.0 / 64.0
+  for box in boxes_of(tab, ".town") {
+    expect -slack <= box.x and box.x + box.width <= F64(width) + slack
+    expect -slack <= box.y and box.y + box.height <= F64(height) + slack
+  }
+}
+
+test "on a phone, a name at the edge is whole" with test_tabs {
+  set_time_limit(20m)
+  tab = open_seed(12, width: 390, height: 800)
+  wait(1s)
+  expect tab.texts(css(".town")).has("Hazelcote")
+  expect_names_inside(tab, 390, 800)
 }
