@@ -1,5 +1,7 @@
+import random { Rng }
 import test_tabs { BoundingBox, BrowserTab, css, wait }
 import ./history/land { hilltop }
+import ./history/valley { Valley }
 import ./viewer { open_seed, touch }
 
 fn year_and_news(tab: BrowserTab) -> List<Text> { tab.texts(css(".year, .news")) }
@@ -112,4 +114,42 @@ test "on a phone, a name at the edge is whole" with test_tabs {
   wait(1s)
   expect tab.texts(css(".town")).has("Hazelcote")
   expect_names_inside(tab, 390, 800)
+}
+
+// Gives the window any shape, from a small phone's to a desk's, and lets the page catch up.
+fn reshape(tab: BrowserTab, edit rng: Rng) -> (Int, Int) {
+  (width, height) = (300 + rng.below(1300), 300 + rng.below(1000))
+  tab.resize(width, height)
+  wait(200ms)
+  (width, height)
+}
+
+test "in any window, just the towns whose middles are in it are named, and in full" with test_tabs {
+  set_time_limit(20m)
+  seed = each(3, 5, 12)
+  (tab, towns) = (open_seed(seed), Valley(u32(seed)).towns)
+  var rng = random.new(seed)
+  for _ in 0..40 {
+    (width, height) = reshape(tab, edit rng)
+    in_window = towns.filter(town => {
+      uv = View(width, height).uv_of(town.at)
+      0 <= uv.x <= 1 and 0 <= uv.y <= 1
+    })
+
+    expect tab.texts(css(".town")) == in_window.map(town => town.name)
+    expect_names_inside(tab, width, height)
+  }
+}
+
+test "in any window and storm, no years overlap, and the awaited ring has its own" with test_tabs {
+  set_time_limit(20m)
+  tab = open_seed(1)
+  var rng = random.new(1)
+  for _ in 0..80 {
+    // These are in sight in every window.
+    touch(tab, vec2(F32(250 + rng.below(300)), F32(250 + rng.below(300))))
+    _ = reshape(tab, edit rng)
+    expect_years_apart(tab)
+    expect tab.texts(css(".ring")).any(year => tab.has_text(css(".coming"), "brings {year} "))
+  }
 }
