@@ -45,15 +45,22 @@ button:hover { background: var(--night); }
   position: fixed;
   inset: 0;
   overflow: hidden;
+  container-type: size;
   pointer-events: none;
   user-select: none;
   outline: 3px double rgb(243 234 210 / 0.35);
   outline-offset: -12px;
 }
 
-.town, .ring { position: absolute; transform: translate(-50%, -50%); white-space: nowrap; }
+.town, .ring { position: absolute; white-space: nowrap; }
 
+/* A name is centered on its point, but slides along as far as it must to stay in the window. */
 .town {
+  left: 0;
+  top: 0;
+  translate:
+    clamp(0px, var(--left) - 50%, 100cqw - 100%)
+    clamp(0px, var(--top) - 50%, 100cqh - 100%);
   padding: 0 0.5em;
   font-size: clamp(0.7rem, 1.9vmin, 1.1rem);
   font-style: italic;
@@ -61,9 +68,9 @@ button:hover { background: var(--night); }
   background: rgb(11 19 34 / 0.62);
 }
 
+/* captions.stet gives each ring's year its size. */
 .ring {
-  padding: 0 0.5em;
-  font-size: clamp(0.65rem, 1.6vmin, 1rem);
+  text-align: center;
   color: var(--night);
   background: var(--silver);
   border-radius: 1em;

@@ -54,6 +54,7 @@ view Page(seed: u32? = none) at "/" {
   var world = World(seed else u32(Random.below(100_000)))
   var screen: HTMLCanvasElement? = none
   var sheet = View(1600, 1000)
+  var window_size = vec2(1600, 1000)
 
   // Space strikes the hill until an arrow key has been pressed.
   var aim: Place? = none
@@ -82,6 +83,7 @@ view Page(seed: u32? = none) at "/" {
       last_frame = now
       graphics.resize_to_display(canvas)
       @sheet = View(canvas.width, canvas.height)
+      @window_size = vec2(F32(canvas.client_width), F32(canvas.client_height))
       painter.is_gentle = reduced_motion.matches
       painter.paint(canvas, @sheet, @world)
     }
@@ -105,7 +107,7 @@ view Page(seed: u32? = none) at "/" {
         else => {}
       }}
     ></canvas>
-    if @has_gpu == true { <Lettering captions={Captions(@world, @sheet)}/> }
+    if @has_gpu == true { <Lettering captions={Captions(@world, @sheet, @window_size)}/> }
     if @aim is some(aim) { <Aim place={aim} view={@sheet}/> }
     <button on.click={sound.toggle()}>
       if sound.is_on { "Mute" } else { "Listen" }

@@ -12,16 +12,28 @@ import ./world { World }
 // `left` and `top` are percentages of the window.
 data Label { key text: Text, left: F64, top: F64 }
 
-pub data Captions { year: Int, news: Text, coming: Text, towns: List<Label>, rings: List<Label> }
+// A ring's year, with its box in CSS pixels. The page gives it just this box, whatever the font, so
+// that overlaps can be found without measuring.
+data Tag { key text: Text, left: F64, top: F64, width: F64, height: F64, font_size: F64 }
 
-pub fn Captions.new(world: World, view: View) -> Captions {
+fn Tag.overlaps(self, other: Tag) -> Bool {
+  @left < other.left + other.width
+    and other.left < @left + @width
+    and @top < other.top + other.height
+    and other.top < @top + @height
+}
+
+pub data Captions { year: Int, news: Text, coming: Text, towns: List<Label>, rings: List<Tag> }
+
+// `window_size` is in CSS pixels.
+pub fn Captions.new(world: World, view: View, window_size: Vec2) -> Captions {
   era = world.storm.era_at(porch)
   Captions {
     year: year_of(era),
     news: news_lines(world, view).map(line => dated(line, era)).join(" "),
     coming: countdown(world.storm),
     towns: town_labels(world, view),
-    rings: ring_labels(world.storm, view),
+    rings: ring_tags(world.storm, view, window_size),
   }
 }
 
@@ -52,21 +64,48 @@ fn label_at(text: Str, at: Vec2, view: View) -> Label {
   Label { text, left: percent.x, top: percent.y }
 }
 
-// A town is named while it's lived in, by the year at its own middle.
+// A town is named while it's lived in, by the year at its own middle, if that's in the window.
 fn town_labels(world: World, view: View) -> List<Label> {
   world.valley.towns
     .filter(town => town.is_lived_in(F32(year_of(world.storm.era_at(place_of(town.at))))))
+    .filter(town => view.shows(town.at))
     .map(town => label_at(town.name, town.at + view.turn(vec2(0, 34)), view))
 }
 
 // Each ring carries its year toward the porch, for as long as it's more than an echo.
-fn ring_labels(storm: Storm, view: View) -> List<Label> {
-  storm.strikes.filter_map(strike => {
+fn ring_tags(storm: Storm, view: View, window_size: Vec2) -> List<Tag> {
+  font_size = (F64(min(window_size.x, window_size.y)) * 0.016).clamp(11, 17)
+
+  // Of two that reach the porch together, the older is the echo.
+  in_order = storm.strikes.sorted_by(strike => (strike.arrival(porch), -strike.era))
+  uncrowded(in_order.filter_map(strike => {
     to_go = F32(strike.arrival(porch) - storm.now) / F32(ms_per_pace)
     at = doorstep + (point_of(strike.place) - doorstep).normalize_or_zero() * to_go
-    if to_go < 0 or storm.era_at(place_of(at)) > strike.era { return none }
-    label_at("{year_of(strike.era)}", at, view)
-  })
+    is_echo = storm.is_overtaken(strike) and storm.era_at(place_of(at)) > strike.era
+    if to_go < 0 or is_echo { return none }
+    (text, middle) = ("{year_of(strike.era)}", (view.uv_of(at) * window_size).to_f64())
+    (width, height) = ((F64(text.size) * 0.52 + 1) * font_size, font_size * 1.4)
+    Tag { text, left: middle.x - width / 2, top: middle.y - height / 2, width, height, font_size }
+  }))
+}
+
+// Leaves out each tag that would overlap an earlier one that's shown.
+fn uncrowded(tags: [Tag]) -> List<Tag> {
+  claim every later in 0..result.size {
+    every k in 0..later { not result[k].overlaps(result[later]) }
+  }
+
+  claim if tags.size > 0 { result.size > 0 and identical(result[0], tags[0]) }
+  claim every tag in tags {
+    any other in result { identical(other, tag) or other.overlaps(tag) }
+  }
+
+  var shown = List<Tag>()
+  for tag in tags {
+    if not shown.any(other => other.overlaps(tag)) { shown.push(tag) }
+  }
+
+  shown
 }
 
 // Marks the place that Space will strike.
@@ -79,10 +118,21 @@ pub view Aim(place: Place, view: View) {
 pub view Lettering(captions: Captions) {
   <div class="lettering">
     for k, label in captions.towns key k {
-      <span class="town" style.left="{label.left}%" style.top="{label.top}%">{label.text}</span>
+      <span class="town" style.--left="{label.left}cqw" style.--top="{label.top}cqh">
+        {label.text}
+      </span>
     }
-    for label in captions.rings {
-      <span class="ring" style.left="{label.left}%" style.top="{label.top}%">{label.text}</span>
+    for tag in captions.rings {
+      <span
+        class="ring"
+        style.left="{tag.left}px"
+        style.top="{tag.top}px"
+        style.width="{tag.width}px"
+        style.height="{tag.height}px"
+        style.font-size="{tag.font_size}px"
+      >
+        {tag.text}
+      </span>
     }
     <header>
       <h1>"Thunder Brings the Years"</h1>

@@ -116,11 +116,10 @@ test "on a phone, a name at the edge is whole" with test_tabs {
   expect_names_inside(tab, 390, 800)
 }
 
-// Gives the window any shape, from a small phone's to a desk's, and lets the page catch up.
+// Gives the window any shape, from a small phone's to a desk's.
 fn reshape(tab: BrowserTab, edit rng: Rng) -> (Int, Int) {
   (width, height) = (300 + rng.below(1300), 300 + rng.below(1000))
   tab.resize(width, height)
-  wait(200ms)
   (width, height)
 }
 
@@ -129,8 +128,12 @@ test "in any window, just the towns whose middles are in it are named, and in fu
   seed = each(3, 5, 12)
   (tab, towns) = (open_seed(seed), Valley(u32(seed)).towns)
   var rng = random.new(seed)
+
+  // All of this is over before the storm's first bolt can change the towns.
+  tab.set_frame_rate(30)
   for _ in 0..40 {
     (width, height) = reshape(tab, edit rng)
+    wait(70ms)
     in_window = towns.filter(town => {
       uv = View(width, height).uv_of(town.at)
       0 <= uv.x <= 1 and 0 <= uv.y <= 1
@@ -149,7 +152,23 @@ test "in any window and storm, no years overlap, and the awaited ring has its ow
     // These are in sight in every window.
     touch(tab, vec2(F32(250 + rng.below(300)), F32(250 + rng.below(300))))
     _ = reshape(tab, edit rng)
+    wait(200ms)
     expect_years_apart(tab)
     expect tab.texts(css(".ring")).any(year => tab.has_text(css(".coming"), "brings {year} "))
+  }
+}
+
+// The second bolt falls 400 ms after the first and about 40 paces ahead of it, so the two rings
+// come in within a few paces of each other.
+test "of two rings that are neck and neck, the one that brings its year first has the label" {
+  set_time_limit(120s)
+  var storm = Storm()
+  expect storm.strike(places.hill)
+  _ = storm.roll(400)
+  expect storm.strike(Place { x: each(432..=438), y: each(317..=322) })
+  while storm.awaited() is some(next) {
+    tags = ring_tags(storm, View(960, 600), vec2(960, 600))
+    expect tags.map(tag => tag.text) == ["{year_of(next.era)}"]
+    _ = storm.roll(17)
   }
 }

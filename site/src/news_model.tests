@@ -1,7 +1,7 @@
 // A slow model of the news, written from its rules in README.md. It forgets nothing, and works out
 // afresh in each frame when each line was told.
 import random { Rng }
-import shading { Vec2 }
+import shading { Vec2, vec2 }
 import ./captions { Captions }
 import ./history/calendar { year_of }
 import ./history/land { doorstep, place_of }
@@ -104,8 +104,9 @@ fn Record.watch(edit self, edit world: World, edit rng: Rng, ms: Int) {
     }
 
     era = world.storm.era_at(porch)
-    for view in [View(960, 600), View(390, 800)] {
-      expect Captions(world, view).news == @news(era, view)
+    for (width, height) in [(960, 600), (390, 800)] {
+      view = View(width, height)
+      expect Captions(world, view, vec2(F32(width), F32(height))).news == @news(era, view)
     }
 
     if era > 0 and @town_lines(era).size > 3 { @has_overflowed = true }

@@ -36,6 +36,8 @@ pub fn View.point_at(self, uv: Vec2) -> Vec2 { @turn(@camera.top_left + uv * @ca
 
 pub fn View.uv_of(self, at: Vec2) -> Vec2 { (@turn(at) - @camera.top_left) / @camera.size }
 
+pub fn View.shows(self, at: Vec2) -> Bool { 0 <= @uv_of(at).x <= 1 and 0 <= @uv_of(at).y <= 1 }
+
 // Moves a place by so many paces on the sheet, as far as the window and the valley allow.
 pub fn View.nudge(self, place: Place, offset: Vec2) -> Place {
   uv = @uv_of(point_of(place)) + offset / @camera.size
