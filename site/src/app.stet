@@ -107,7 +107,9 @@ view Page(seed: u32? = none) at "/" {
         else => {}
       }}
     ></canvas>
-    if @has_gpu == true { <Lettering captions={Captions(@world, @sheet, @window_size)}/> }
+    if @has_gpu == true {
+      <Lettering captions={Captions(@world, @sheet, @window_size)}/>
+    }
     if @aim is some(aim) { <Aim place={aim} view={@sheet}/> }
     <button on.click={sound.toggle()}>
       if sound.is_on { "Mute" } else { "Listen" }

@@ -7,8 +7,8 @@ import ./history/woods { Tree }
 import ./picture/passersby { bird_quad, boat_progress, has_bird, lantern_progress }
 import ./picture/years { Ring }
 import ./viewer {
-  apart_from, brightness, is_in_sight, is_water, look, open_valley, out_of_ten, run, strike,
-  valley_in,
+  apart_from, brightness, is_in_sight, is_water, look, open_seed, open_valley, out_of_ten, run,
+  strike, valley_in,
 }
 
 with test_tabs
@@ -229,6 +229,24 @@ test "the arrow keys aim the bolt that Space calls" {
   // The mark is at (1200, 740), which is 13 paces from the porch.
   mark = tab.bounding_box(css(".aim"))
   expect ((mark.x + mark.width / 2).round(), (mark.y + mark.height / 2).round()) == (600, 370)
+}
+
+test "a held Space calls one bolt, and the next is the storm's own" {
+  set_time_limit(20m)
+  tab = open_seed(1)
+  wait(1s)
+  tab.key_down("space")
+  for _ in 0..25 {
+    wait(200ms)
+    tab.key_repeat("space")
+  }
+
+  tab.key_up("space")
+  expect tab.texts(css(".ring")) == ["1650"]
+  wait(11800ms)
+  expect captions_on(tab) == ["1650", "Touch anywhere to call down a bolt."]
+  wait(500ms)
+  expect captions_on(tab) == ["1650", "Thunder brings 1700 in 9 seconds."]
 }
 
 test "the valley keeps its year when the GPU is taken away and comes back" {
