@@ -1,3 +1,4 @@
+import random
 import shading { Vec2 }
 import test_tabs { BrowserTab, TestColor, css, open_tab, wait }
 
@@ -247,6 +248,31 @@ test "a held Space calls one bolt, and the next is the storm's own" {
   expect captions_on(tab) == ["1650", "Touch anywhere to call down a bolt."]
   wait(500ms)
   expect captions_on(tab) == ["1650", "Thunder brings 1700 in 9 seconds."]
+}
+
+fn hold(tab: BrowserTab, key: Str, repeats: Int) {
+  tab.key_down(key)
+  for _ in 0..repeats { tab.key_repeat(key) }
+  tab.key_up(key)
+}
+
+test "however long keys are held, each press of Space is one bolt, and an arrow goes on moving" {
+  set_time_limit(20m)
+  tab = open_valley()
+
+  // This aims beside the porch, so that each bolt changes the year within a second.
+  hold(tab, "right", 19)
+  hold(tab, "down", 10)
+  var rng = random.new(1), year = 1600
+  for _ in 0..6 {
+    for _ in 0..1 + rng.below(3) {
+      hold(tab, "space", rng.below(5))
+      year += 50
+    }
+
+    wait(4s)
+    expect captions_on(tab) == ["{year}", "Touch anywhere to call down a bolt."]
+  }
 }
 
 test "the valley keeps its year when the GPU is taken away and comes back" {
