@@ -99,7 +99,7 @@ view Page(seed: u32? = none) at "/" {
       on.pointerdown={touch(event)}
       on.pointerup={sound.wake()}
       on.keydown={match event.key {
-        " " => strike_aim()
+        " " if not event.repeat => strike_aim()
         "ArrowLeft" => move_aim(vec2(-1, 0))
         "ArrowRight" => move_aim(vec2(1, 0))
         "ArrowUp" => move_aim(vec2(0, -1))
