@@ -1,90 +1,26 @@
 #!/usr/bin/env node
-// Listens to the built page. A page test can't hear, so this gives the page an audio context that
-// records, moves it in step with the page's frames, and measures the samples that come out.
+// Listens to the built page's rain and thunder.
 import assert from "node:assert/strict";
-import { visit } from "./helpers/chromium.mjs";
+import { listen } from "./helpers/recorder.mjs";
 
-// This runs in the page. Neither of its clocks is the real one, so a slow machine changes nothing.
-function installRecorder() {
-  const [sampleRate, frameMs, seconds] = [25_600, 50, 42];
-  const pause = () => new Promise((resume) => setTimeout(resume));
-  let [context, recording, drawers, frames, framesHeard] = [null, null, [], 0, 0];
-
-  let seed = 1;
-  crypto.getRandomValues = (values) => {
-    const bytes = new Uint8Array(values.buffer, values.byteOffset, values.byteLength);
-    bytes.forEach((_, k) => (bytes[k] = seed = (seed * 48_271) % 2_147_483_647));
-    return values;
-  };
-
-  GPURenderPassEncoder.prototype.draw = GPURenderPassEncoder.prototype.drawIndexed = () => {};
-  window.requestAnimationFrame = (draw) => drawers.push(draw);
-  window.AudioContext = class extends OfflineAudioContext {
-    constructor() {
-      context = super(1, sampleRate * seconds, sampleRate);
-    }
-  };
-
-  async function frame() {
-    while (drawers.length === 0) await pause();
-    frames += 1;
-    for (const draw of drawers.splice(0)) draw(frames * frameMs);
-    do await pause();
-    while (drawers.length === 0);
-  }
-
-  async function recordUntil(time) {
-    while (framesHeard * frameMs < time * 1000) {
-      framesHeard += 1;
-      const reached = context.suspend((framesHeard * frameMs) / 1000);
-      if (recording) context.resume();
-      else recording = context.startRendering();
-      await reached;
-      await frame();
-    }
-  }
-
-  // The loudest sample in each hundredth of a second.
-  async function peaks() {
-    context.resume();
-    const samples = (await recording).getChannelData(0).map(Math.abs);
-    const size = sampleRate / 100;
-    const peak = (_, k) => Math.max(...samples.subarray(k * size, (k + 1) * size));
-    return Array.from({ length: seconds * 100 }, peak);
-  }
-
-  window.recorder = { frame, recordUntil, peaks };
-}
-
-// This runs in the page too. Its times are seconds from the first key, which starts the sound.
 async function play() {
-  const send = (event) => document.querySelector("canvas").dispatchEvent(event);
-  const strikeHill = () => send(new KeyboardEvent("keydown", { key: " ", bubbles: true }));
-  const porch = { clientX: 118.8, clientY: 73.5, pointerId: 1, isPrimary: true, bubbles: true };
-  const strikePorch = () => send(new PointerEvent("pointerdown", porch));
-
-  while (!document.querySelector("header")) await recorder.frame();
-  await recorder.frame();
-  await recorder.frame();
-  strikeHill();
+  await recorder.start();
+  viewer.pressSpace();
   await recorder.recordUntil(16);
-  strikeHill();
+  viewer.pressSpace();
   await recorder.recordUntil(17);
-  strikePorch();
+  viewer.strikePorch();
   await recorder.recordUntil(32);
-  document.querySelector("button").click();
+  viewer.pressButton();
   await recorder.recordUntil(33);
-  strikePorch();
+  viewer.strikePorch();
   await recorder.recordUntil(40);
-  document.querySelector("button").click();
-  await recorder.recordUntil(41);
+  viewer.pressButton();
+  await recorder.recordUntil(42);
   return recorder.peaks();
 }
 
-const peaks = await visit("/?seed=1", installRecorder, play);
-const during = (from, to) => peaks.slice(from * 100, to * 100);
-const loudest = (from, to) => Math.max(...during(from, to));
-const level = (from, to) => during(from, to).reduce((a, b) => a + b) / (to - from) / 100;
+const { peaks, loudest, level } = await listen(play);
 
 const rain = loudest(1, 5);
 assert(0.02 < rain && rain < 0.1, `the rain should be soft, and it peaks at ${rain}`);
