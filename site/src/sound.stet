@@ -11,19 +11,26 @@ pub port Speaker {
   play(rumble: Rumble)
 }
 
-type Audio { context: AudioContext, volume: GainNode, noise: AudioBuffer }
+// Every rumble goes through `thunder`, so that they can all be cut off at once.
+type Audio { context: AudioContext, volume: GainNode, thunder: GainNode, noise: AudioBuffer }
 
 // A browser allows sound only after a click or a key press, so this is made at the first of those.
 var audio: Audio? = none
 pub var is_on = false
 
+// Starts the sound, or brings it back if the device has suspended it, as a phone does for a call.
 pub fn wake() {
-  if @audio is not none or not window.supports("AudioContext") { return }
+  if @audio is some(made) {
+    if @is_on and made.context.state != :running { resume(made.context) }
+    return
+  }
+
+  if not window.supports("AudioContext") { return }
   context = AudioContext()
   (volume, limiter) = (GainNode(context), DynamicsCompressorNode(context))
   volume.connect(limiter)
   limiter.connect(context.destination)
-  made = Audio { context, volume, noise: white_noise(context) }
+  made = Audio { context, volume, thunder: input_to(context, volume), noise: white_noise(context) }
   start_rain(made)
   (@audio, @is_on) = (made, true)
 }
@@ -36,6 +43,33 @@ pub fn toggle() {
     made.context.current_time,
     0.05,
   )
+  wake()
+}
+
+// A device may refuse, or never answer, while its call goes on. The next touch then asks again.
+action resume(context: AudioContext) {
+  restart if running
+
+  await context.resume() catch _ { return }
+}
+
+// A suspended sound's clock stands still, so thunder that was rolling would go on after the call.
+task cut_off_thunder {
+  run while @audio is some(made)
+
+  loop {
+    _ = await made.context.next_statechange()
+    if made.context.state != :running and edit @audio is some(current) {
+      current.thunder.disconnect()
+      current.thunder = input_to(current.context, current.volume)
+    }
+  }
+}
+
+fn input_to(context: AudioContext, volume: GainNode) -> GainNode {
+  input = GainNode(context)
+  input.connect(volume)
+  input
 }
 
 fn white_noise(context: AudioContext) -> AudioBuffer {
@@ -60,7 +94,8 @@ pub data BrowserSpeaker {}
 
 pub BrowserSpeaker is Speaker {
   fn play(self, rumble: Rumble) {
-    if sound.audio is some(made) { start_thunder(made, rumble) }
+    // Thunder that can't be heard now is never heard.
+    if sound.audio is some(made) and made.context.state == :running { start_thunder(made, rumble) }
   }
 }
 
@@ -78,7 +113,7 @@ fn start_thunder(made: Audio, rumble: Rumble) {
   roll(level.gain, (1.6 + nearness) * (if rumble.is_echo { 0.35 } else { 1.0 }), now)
   source.connect(muffle)
   muffle.connect(level)
-  level.connect(made.volume)
+  level.connect(made.thunder)
   source.start(now, F64(Random.below(noise_seconds * 100)) / 100.0)
   source.stop(now + rumble_seconds)
 }
