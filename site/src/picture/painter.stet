@@ -19,7 +19,8 @@ import ./view { View }
 import ./weather
 import ./years { YearMap, rings_of }
 
-// `plate` is what the latest flash showed. A gentle painter dims the flashes.
+// `plate` is what the latest flash showed. A gentle painter dims the flashes, and its thunder
+// shakes nothing.
 pub type Painter {
   relief: g.Texture,
   scene: Scene? = none,
@@ -38,7 +39,7 @@ pub fn Painter.paint(edit self, canvas: HTMLCanvasElement, view: View, world: Wo
 
   storm = world.storm
   var frame = g.Frame.new(canvas)
-  years = YearMap.of_present(edit frame, storm)
+  years = YearMap.of_present(edit frame, storm, @is_gentle)
   present = scene.paint(edit frame, years, clock_of(storm))
   if is_stale and storm.strikes.last() is some(strike) {
     foreseen = YearMap.of_flash(edit frame, strike)

@@ -86,3 +86,40 @@ test "flashes are dimmer as soon as the device asks for reduced motion" {
   expect 0.25 < jolt_of_flash(tab) / full < 0.45
   expect light_at(tab, vec2(3, 3)).g < full_bolt * 0.7
 }
+
+// A patch of pixels, from its top left.
+fn patch(corner: Vec2, columns: Int, rows: Int) -> List<Vec2> {
+  List.filled_by(columns * rows, k => corner + vec2(F32(k % columns), F32(k / columns)) * 2)
+}
+
+// The light of each patch two seconds after a strike, less the ring's own.
+fn patches_after(center: Vec2, patches: [List<Vec2>], is_gentle: Bool) -> List<List<F32>> {
+  tab = open_valley()
+  tab.set_reduced_motion(is_gentle)
+  strike(tab, center)
+  run(tab, 2s)
+  rings = [Ring { center, radius: 200 }]
+  lights = patches.map(points => {
+    points.map(at => (light_at(tab, at) - thunder.light_at(rings, View(800, 500), at)).g)
+  })
+
+  tab.close()
+  lights
+}
+
+// The near ring is 14 paces past both the porch and the pear tree, where its tremor is strongest.
+// It has yet to age anything enough to see, so any change from the far ring's picture is a jolt.
+test "under reduced motion, thunder neither shakes the picture nor jolts what's in it" {
+  set_time_limit(20m)
+  (lamp, cat) = (patch(vec2(1193, 701), 10, 1), patch(vec2(1201, 713), 1, 6))
+  (pear_edge, step_edge) = (patch(vec2(1229, 661), 16, 1), patch(vec2(1191, 733), 1, 5))
+  patches = [lamp, cat, pear_edge, step_edge]
+  is_gentle = each(true, false)
+  near = patches_after(vec2(1208, 920), patches, is_gentle)
+  far = patches_after(vec2(101, 101), patches, is_gentle)
+  for k, lights in near {
+    change = List.filled_by(lights.size, spot => (lights[spot] - far[k][spot]).abs()).max()
+      else panic("no patch is empty")
+    expect (change < 0.02) == is_gentle
+  }
+}

@@ -70,15 +70,17 @@ fn Passage.period(self, base_year: F32) -> Period {
 
 pub type YearMap { texture: g.Texture, base_year: F32 }
 
-pub fn YearMap.of_present(edit frame: g.Frame, storm: Storm) -> YearMap {
+// Whatever thunder shakes or jolts goes by this map's tremor, and a still map has none.
+pub fn YearMap.of_present(edit frame: g.Frame, storm: Storm, is_still: Bool) -> YearMap {
   rings = gpu.Buffer.of(rings_of(storm))
   (width, height) = (places.valley_length / texel, places.valley_breadth / texel)
   texture = frame.render_to_texture(width, height, transparent, (edit pass) => {
     pass.fill_with_alpha(:replace, pixel => {
       passage = passage_at(rings.items(), pixel.uv * extent)
+      tremor = if is_still { 0 } else { passage.tremor }
 
       // One channel has too few digits for the whole eras and the fraction together.
-      rgba(floor(passage.eras), fract(passage.eras), passage.tremor, passage.spread)
+      rgba(floor(passage.eras), fract(passage.eras), tremor, passage.spread)
     })
   })
 
