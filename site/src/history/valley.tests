@@ -157,3 +157,24 @@ test "seed 10 never has two towns of one name" {
     expect Set.of(names).size == names.size
   }
 }
+
+// One number that depends on where everything stands, when it came and went, and the towns' names.
+fn fingerprint(valley: Valley) -> u64 {
+  numbers = lives_in(valley).flat_map(((life, at)) => [life.born, life.falls, at.x, at.y])
+    + valley.woods.trees().flat_map(tree => [tree.height, tree.leaves.g])
+    + valley.river.course.flat_map(at => [at.x, at.y])
+    + valley.lanes.all.flat_map(lane => [lane.from.x, lane.to.y, lane.new_width])
+    + valley.towns.flat_map(town => town.name.bytes.map(letter => F32(letter)))
+  var print: u64 = 0
+  for number in numbers { print = print *% 31 +% u64(number.bits()) }
+  print
+}
+
+// These were taken from the program as it was before there were stakes.
+test "with no stakes, a seed has the history that it always had" {
+  set_time_limit(120s)
+  (seed, expected) = each((1, 612_642_481), (5, 399_656_608), (10, 987_578_325))
+  var valley = Valley(u32(seed))
+  for _ in 0..40 { valley.grow() }
+  expect fingerprint(valley) % 1_000_000_000 == u64(expected)
+}
