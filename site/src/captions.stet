@@ -30,7 +30,7 @@ pub fn Captions.new(world: World, view: View, window_size: Vec2) -> Captions {
   era = world.storm.era_at(porch)
   Captions {
     year: year_of(era),
-    news: news_lines(world, view).map(line => dated(line, era)).join(" "),
+    news: dated(news_lines(world, view), era).join(" "),
     coming: countdown(world.storm),
     towns: town_labels(world, view),
     rings: ring_tags(world.storm, view, window_size),
@@ -49,8 +49,11 @@ fn news_lines(world: World, view: View) -> List<Line> {
   lines.filter(line => line.has_come(world.storm))
 }
 
-fn dated(line: Line, porch_era: Int) -> Text {
-  if line.era == porch_era { line.text } else { "{year_of(line.era)}: {line.text}" }
+// Once one line has its year, so have all that follow, or they would seem to share it.
+fn dated(lines: [Line], porch_era: Int) -> List<Text> {
+  undated = lines.find_where(line => line.era != porch_era) else lines.size
+  lines[..undated].map(line => line.text)
+    + lines[undated..].map(line => "{year_of(line.era)}: {line.text}")
 }
 
 fn countdown(storm: Storm) -> Text {

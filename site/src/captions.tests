@@ -66,6 +66,12 @@ test "a town's news is told though its year went by in a ring's wake" with test_
   expect year_and_news(tab) == ["1850", "Someone has added a tower. 1800: Hartham is founded."]
 }
 
+test "a line that follows a dated one has its year too" {
+  lines = [(2, "Home."), (2, "Town."), (1, "Late."), (2, "Town."), (2, "Winter.")]
+  expect dated(lines.map(((era, text)) => Line { text, era, subject: porch }), 2)
+    == ["Home.", "Town.", "1650: Late.", "1700: Town.", "1700: Winter."]
+}
+
 fn boxes_of(tab: BrowserTab, selector: Str) -> List<BoundingBox> {
   if tab.count(css(selector)) == 0 { [] } else { tab.bounding_boxes(css(selector)) }
 }

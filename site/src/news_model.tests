@@ -55,12 +55,11 @@ fn Record.home_lines(self, era: Int, view: View) -> List<Text> {
   lines
 }
 
-// All the lines about towns that have been told since the porch came to this era.
-fn Record.town_lines(self, present: Int) -> List<Text> {
+// All the lines about towns that have been told since the porch came to this era, with their eras.
+fn Record.town_lines(self, present: Int) -> List<(Int, Text)> {
   since = @reached(doorstep, present) else panic("the porch is in this era")
   var lines = List<(Int, Int, Text)>()
   for era in 1..=present {
-    date = if era == present { "" } else { "{year_of(era)}: " }
     for town in @valley.towns {
       words = if happens_in(era, town.founded) {
         "{town.name} is founded."
@@ -70,13 +69,11 @@ fn Record.town_lines(self, present: Int) -> List<Text> {
         continue
       }
 
-      if @told(town.at, era) is some(frame) and frame >= since {
-        lines.push((frame, era, "{date}{words}"))
-      }
+      if @told(town.at, era) is some(frame) and frame >= since { lines.push((frame, era, words)) }
     }
   }
 
-  lines.sorted_by(line => (line.0, line.1)).map(line => line.2)
+  lines.sorted_by(line => (line.0, line.1)).map(line => (line.1, line.2))
 }
 
 fn Record.winter_lines(self, era: Int) -> List<Text> {
@@ -89,7 +86,16 @@ fn Record.winter_lines(self, era: Int) -> List<Text> {
 fn Record.news(self, era: Int, view: View) -> Text {
   if era == 0 { return "The old pear tree is heavy with fruit." }
   towns = @town_lines(era)
-  (@home_lines(era, view) + towns[max(towns.size - 3, 0)..] + @winter_lines(era)).join(" ")
+  lines = @home_lines(era, view).map(words => (era, words))
+    + towns[max(towns.size - 3, 0)..]
+    + @winter_lines(era).map(words => (era, words))
+  var said = List<Text>(), follows_date = false
+  for (own_era, words) in lines {
+    follows_date = follows_date or own_era != era
+    said.push(if follows_date { "{year_of(own_era)}: {words}" } else { words })
+  }
+
+  said.join(" ")
 }
 
 // Runs uneven frames for about this long, and reads the news in each, in a wide and a tall window.
