@@ -1,11 +1,15 @@
-// What each patch of ground is used for in one era. The river has first choice, and then roads,
-// buildings and fields. Trees take what's left.
+// What each patch of ground is used for in one era. The river has first choice, and then the
+// viewer's oaks, roads, buildings and fields. Trees take what's left.
 import shading { Vec2, vec2 }
 import ../rules/places
 
-pub type Use = wild | field | built | road | garden | water
+pub type Use = wild | field | built | road | garden | oak | water
 
 const patch = 5
+
+// No point is this far from the middle of its patch, by which a circle takes it or leaves it.
+pub const slack: F32 = 4
+
 const columns = places.valley_length / patch
 const rows = places.valley_breadth / patch
 

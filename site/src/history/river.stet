@@ -1,6 +1,7 @@
 // The river. Each bend wears away its outer bank, so bends grow into loops. When the neck of a loop
 // closes, the river takes the short way, and the loop is left as a pond that slowly silts up.
 import shading { Vec2, abs, noise, saturate, sign, smoothstep, sqrt, tanh, vec2 }
+import ../picture/shapes { segment }
 import ./calendar { era_years }
 import ./land { Land, extent, floor_y }
 
@@ -64,6 +65,18 @@ pub fn River.flow(edit self, land: Land, year: F32) {
     @course = evenly_spaced(@course)
     @wander(land, year + F32(elapsed))
   }
+}
+
+// Whether the river or a pond lies on a spot, in a year that ends an era.
+pub fn River.covers(self, at: Vec2, year: F32) -> Bool {
+  is_in_river = @reaches.any(reach => {
+    reach.year + step_years == year
+      and segment(at, reach.from + reach.from_drift, reach.to + reach.to_drift) < half_width
+  })
+
+  is_in_river or @old_beds.any(bed => {
+    bed.half_width_in(year) > 0 and segment(at, bed.from, bed.to) < bed.half_width_in(year)
+  })
 }
 
 pub fn River.forget_before(edit self, year: F32) {

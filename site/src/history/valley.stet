@@ -4,15 +4,17 @@
 // history can be drawn as it was in any year, and in a different year at each place. A new era only
 // writes dates that lie within it, which is why what a flash has shown can't change afterward.
 import random { Rng }
+import ../rules/stakes { Stake }
 import ./ages { age_in }
 import ./calendar { year_of }
 import ./fields { Fields }
 import ./homestead { Homestead }
 import ./houses { Houses }
-import ./land { Land, doorstep }
+import ./land { Land, doorstep, point_of }
 import ./land_use { LandUse }
 import ./lanes { Lanes }
 import ./lattice { Lattice }
+import ./oaks { Oaks }
 import ./river { River }
 import ./towns { Town, settle }
 import ./woods { Woods }
@@ -23,6 +25,9 @@ const eras_of_people = 7
 
 const garden_radius: F32 = 175
 
+// What the flash of `era` made of a stake. One that's lost was under water, and nothing grew.
+pub data Answer { stake: Stake, era: Int, is_lost: Bool }
+
 // `era` is the latest that has been written, and `oldest_era` is the earliest that can be drawn.
 pub type Valley {
   pub readonly era: Int,
@@ -30,11 +35,13 @@ pub type Valley {
   pub readonly land: Land,
   pub readonly river: River,
   pub readonly woods: Woods,
+  pub readonly oaks: Oaks = Oaks(),
   pub readonly towns: List<Town> = [],
   pub readonly lanes: Lanes,
   pub readonly houses: Houses,
   pub readonly homestead: Homestead = Homestead(),
   pub readonly fields: Fields,
+  pub readonly answers: List<Answer> = [],
   pub readonly seed: u32,
   lattice: Lattice,
   rng: Rng,
@@ -67,8 +74,8 @@ pub fn Valley.new(seed: u32) -> Valley {
   valley
 }
 
-// Writes the next fifty years.
-pub fn Valley.grow(edit self) {
+// Writes the next fifty years, in which these stakes are answered.
+pub fn Valley.grow(edit self, stakes: [Stake] = []) {
   claim @era == old @era + 1 and @oldest_era == old @oldest_era
   claim every past: F32 {
     if past <= F32(year_of(old @era)) { @agrees(old self, past) }
@@ -77,6 +84,8 @@ pub fn Valley.grow(edit self) {
   year = F32(year_of(@era))
   age = age_in(@seed, year_of(@era))
   @river.flow(@land, year)
+  @oaks.age(@river, @era + 1)
+  for stake in stakes { @answer(stake) }
   if @era >= -eras_of_people { settle(edit @towns, edit @rng, @lattice, year) }
   var uses = @reserved_land()
   @lanes.wear(edit uses, @lattice, @towns, year)
@@ -86,6 +95,14 @@ pub fn Valley.grow(edit self) {
   @homestead.rebuild(edit @rng, age, year)
   @homestead.tend_pear(edit @rng, year)
   @era += 1
+}
+
+// The river has already run to the end of the era that's being written.
+fn Valley.answer(edit self, stake: Stake) {
+  era = @era + 1
+  is_lost = @river.covers(point_of(stake.place), F32(year_of(era)))
+  @answers.push(Answer { stake, era, is_lost })
+  if not is_lost { @oaks.plant(stake.place, era) }
 }
 
 // The ground that nothing else may have at the end of the era that's being written.
@@ -98,6 +115,7 @@ fn Valley.reserved_land(self) -> LandUse {
   }
 
   uses.take_up(doorstep - 20, garden_radius, :garden)
+  for oak in @oaks.standing() { uses.take_up(oak.at(), oaks.clearing + land_use.slack, :oak) }
   uses
 }
 
@@ -112,6 +130,8 @@ pub fn Valley.forget_before(edit self, era: Int) {
   year = F32(year_of(era))
   @river.forget_before(year)
   @woods.forget_before(year)
+  @oaks.forget_before(year)
+  @answers.retain(answer => answer.era >= era)
   @towns.retain(town => town.progress(year) < 1.3)
   @lanes.forget_before(year)
   @houses.forget_before(year)
@@ -124,6 +144,7 @@ pub spec fn Valley.agrees(self, other: Valley, year: F32) -> Bool {
   identical(@land, other.land)
     and @river.agrees(other.river, year)
     and @woods.agrees(other.woods, year)
+    and @oaks.agrees(other.oaks, year)
     and @lanes.agrees(other.lanes, year)
     and @houses.agrees(other.houses, year)
     and @homestead.agrees(other.homestead, year)

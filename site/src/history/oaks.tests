@@ -1,0 +1,98 @@
+import random { Rng }
+import ../rules/stakes { Stake }
+import ./land { place_of }
+import ./valley { Valley }
+
+fn oak_at(x: places.Along, y: places.Across) -> Stake {
+  Stake { kind: :oak, place: Place { x, y } }
+}
+
+// Where the trees and whole buildings of the latest era stand, apart from the viewer's oaks.
+fn others_in(valley: Valley) -> List<Vec2> {
+  year = F32(year_of(valley.era))
+  trees = valley.woods.trees().filter(tree => tree.life.fallen(year) < 1)
+  buildings = valley.houses.buildings().filter(building => building.life.fallen(year) < 1)
+  trees.map(tree => tree.at) + buildings.map(building => building.at)
+}
+
+fn expect_clearings(valley: Valley) {
+  others = others_in(valley)
+  for oak in valley.oaks.standing() { expect others.all(at => (at - oak.at()).length() > 20) }
+}
+
+test "an oak clears its ground, even in a town, and is gone 800 years after its first flash" {
+  set_time_limit(120s)
+  var valley = Valley(1)
+  stakes = [oak_at(600, 150), oak_at(745, 880)]
+  expect others_in(valley).any(at => (at - point_of(stakes[1].place)).length() < 5)
+  valley.grow(stakes: stakes)
+  while year_of(valley.era) <= 2400 {
+    expect valley.oaks.standing().map(oak => oak.place) == stakes.map(stake => stake.place)
+    expect_clearings(valley)
+    valley.grow()
+  }
+
+  expect valley.oaks.all.map(oak => (oak.life.fallen(2400), oak.life.fallen(2450), oak.is_drowned))
+    == [(0, 1, false), (0, 1, false)]
+}
+
+test "the river takes one stake at once, and the other's oak an era later" {
+  set_time_limit(120s)
+  var valley = Valley(1)
+  valley.grow(stakes: [oak_at(330, 595), oak_at(1080, 435)])
+  expect valley.answers.map(answer => answer.is_lost) == [true, false]
+  expect valley.oaks.standing().map(oak => oak.place.x) == [1080]
+  valley.grow()
+  expect valley.oaks.all.map(oak => (oak.life.fallen(1700), oak.is_drowned)) == [(1, true)]
+}
+
+// Whether the latest course or a pond is on a spot, by the circles around their points. It's none
+// for a spot on the very bank, where circles can't tell.
+fn is_wet(valley: Valley, at: Vec2) -> Bool? {
+  year = F32(year_of(valley.era))
+  ponds = valley.river.old_beds.filter(bed => bed.half_width_in(year) > 0)
+  shores = valley.river.course.map(point => (point - at).length() - 9) + ponds.flat_map(
+    bed => [bed.from, bed.to].map(end => (end - at).length() - bed.half_width_in(year))
+  )
+  nearest = shores.min() else panic("there's always a river")
+  if 0 <= nearest < 8 { none } else { nearest < 0 }
+}
+
+// Half of the places are on the river's plain, and some of the rest are on the valley's very edge.
+fn drawn_place(edit rng: Rng) -> Place {
+  x = F32(rng.below(1800) - 100)
+  y = if rng.chance(0.5) {
+    land.floor_y(x) + F32(rng.below(300) - 150)
+  } else {
+    F32(rng.below(1200) - 100)
+  }
+
+  place_of(shading.vec2(x, y))
+}
+
+test "wherever oaks are planted, only water and age fell them, and each keeps its clearing" {
+  set_time_limit(10m)
+  seed = u32(each(0..6))
+  var valley = Valley(seed), rng = random.new(seed), alive = List<(Place, Int)>()
+  var drowned = 0, aged = 0
+  for era in 1..=30 {
+    spots = List
+      .filled_by(3, _ => drawn_place(edit rng))
+      .filter(place => places.paces_between(place, places.hill) >= 100)
+    valley.forget_before(era - 1)
+    valley.grow(stakes: spots.map(place => Stake { kind: :oak, place }))
+    standing = valley.oaks.standing().map(oak => (oak.place, oak.era))
+    candidates = alive + spots.map(place => (place, era))
+    for (place, first) in candidates {
+      is_in_water = is_wet(valley, point_of(place)) else continue
+      expect standing.has((place, first)) == (not is_in_water and era - first < 16)
+      if is_in_water { drowned += 1 } else if era - first == 16 { aged += 1 }
+    }
+
+    expect standing.all(oak => candidates.has(oak))
+    expect_clearings(valley)
+    alive = standing
+  }
+
+  expect drowned > 5 and aged > 5
+}
