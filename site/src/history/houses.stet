@@ -8,18 +8,19 @@ import ./chance { between, jitter }
 import ./land { hilltop, is_in_valley }
 import ./land_use { LandUse }
 import ./lattice { Lattice }
-import ./life { Life, falling_years }
+import ./life { Life, falling_years, not_yet }
 import ./towns { Town, remoteness }
 
 pub const ruin_years: F32 = 260
 
-// `scale` is the height of one storey, in paces.
+// `scale` is the height of one storey, in paces. `cleared` is when its ruin was carted away.
 pub data Building {
   at: Vec2,
   life: Life,
   design: Design,
   scale: F32 = 9,
   leaves_ruin: Bool = false,
+  cleared: F32 = not_yet,
 }
 
 // For how many years there's something left of it, once it begins to fall.
@@ -102,6 +103,19 @@ pub fn Houses.build(
   if age.number != @age { @raise_tower(edit rng, age, year) }
 }
 
+// Carts away the ruins in a circle, early in the era that follows `year`.
+pub fn Houses.clear_ruins(edit self, center: Vec2, radius: F32, year: F32) {
+  claim every past: F32 {
+    if past <= year { @agrees(old self, past) }
+  }
+
+  for edit building in @fallen {
+    if building.cleared == not_yet and (building.at - center).length() <= radius {
+      building.cleared = year + 1
+    }
+  }
+}
+
 pub fn Houses.forget_before(edit self, year: F32) {
   claim every later: F32 {
     if later >= year { @agrees(old self, later) }
@@ -151,10 +165,12 @@ spec fn Lot.is_sound(self) -> Bool {
   }
 }
 
-// Nobody can see whether a building will leave a ruin until it falls.
+// Nobody can see whether a building will leave a ruin until it falls, or that a ruin will be
+// cleared.
 pub spec fn Building.is_seen_as(self, sight: Building, year: F32) -> Bool {
   leaves_ruin = @leaves_ruin and @life.falls < year
-  identical(sight, Building { ..self, life: @life.as_of(year), leaves_ruin })
+  cleared = if @cleared < year { @cleared } else { not_yet }
+  identical(sight, Building { ..self, life: @life.as_of(year), leaves_ruin, cleared })
     and sight.life.is_there(year, sight.lingers())
 }
 

@@ -7,7 +7,7 @@ import ./chance { date_after }
 // A thing takes this long to fall, and then it's gone or in ruins.
 pub const falling_years: F32 = 14
 
-const not_yet: F32 = 1e30
+pub const not_yet: F32 = 1e30
 
 pub data Life { born: F32, falls: F32 = not_yet }
 

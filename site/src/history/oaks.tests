@@ -1,5 +1,9 @@
 import random { Rng }
+import ../looks { expect_same_look }
+import ../picture/buildings
+import ../picture/setting { Setting }
 import ../rules/stakes { Stake }
+import ./houses { Building }
 import ./land { place_of }
 import ./valley { Valley }
 
@@ -7,12 +11,18 @@ fn oak_at(x: places.Along, y: places.Across) -> Stake {
   Stake { kind: :oak, place: Place { x, y } }
 }
 
-// Where the trees and whole buildings of the latest era stand, apart from the viewer's oaks.
+// Whether the painter draws anything of a building or its ruin.
+fn is_drawn(building: Building, year: F32) -> Bool {
+  setting = Setting { foot: building.at, pixel: 1, time: 0, year, cold: 0, tremor: 0 }
+  buildings.quad(building, setting).across.x > 0
+}
+
+// Where the trees, buildings and ruins of the latest era stand, apart from the viewer's oaks.
 fn others_in(valley: Valley) -> List<Vec2> {
   year = F32(year_of(valley.era))
   trees = valley.woods.trees().filter(tree => tree.life.fallen(year) < 1)
-  buildings = valley.houses.buildings().filter(building => building.life.fallen(year) < 1)
-  trees.map(tree => tree.at) + buildings.map(building => building.at)
+  built = valley.houses.buildings().filter(building => is_drawn(building, year))
+  trees.map(tree => tree.at) + built.map(building => building.at)
 }
 
 fn expect_clearings(valley: Valley) {
@@ -34,6 +44,18 @@ test "an oak clears its ground, even in a town, and is gone 800 years after its 
 
   expect valley.oaks.all.map(oak => (oak.life.fallen(2400), oak.life.fallen(2450), oak.is_drowned))
     == [(0, 1, false), (0, 1, false)]
+}
+
+test "an oak clears away a ruin, which the years before it keep" {
+  set_time_limit(120s)
+  var valley = Valley(1)
+  while valley.houses.buildings().count(building => building.leaves_ruin) < 20 { valley.grow() }
+  (before, year) = (copy valley, F32(year_of(valley.era)))
+  ruins = valley.houses.buildings().filter(ruin => ruin.leaves_ruin and is_drawn(ruin, year + 50))
+  valley.grow(stakes: ruins.map(ruin => Stake { kind: :oak, place: place_of(ruin.at) }))
+  expect valley.oaks.standing().size > 10
+  expect_clearings(valley)
+  expect_same_look(valley, before, before.era)
 }
 
 test "the river takes one stake at once, and the other's oak an era later" {

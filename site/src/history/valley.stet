@@ -102,7 +102,9 @@ fn Valley.answer(edit self, stake: Stake) {
   era = @era + 1
   is_lost = @river.covers(point_of(stake.place), F32(year_of(era)))
   @answers.push(Answer { stake, era, is_lost })
-  if not is_lost { @oaks.plant(stake.place, era) }
+  if is_lost { return }
+  @oaks.plant(stake.place, era)
+  @houses.clear_ruins(point_of(stake.place), oaks.clearing + land_use.slack, F32(year_of(@era)))
 }
 
 // The ground that nothing else may have at the end of the era that's being written.

@@ -1,6 +1,7 @@
 // Buildings as they rise, stand and crumble, and the light that they throw on the wet ground.
 import shading { Quad, Rgba, Vec2, abs, floor, saturate, smoothstep, srgb, vec2 }
 import ../history/houses { Building, ruin_years }
+import ../history/life { falling_years }
 import ./architecture { half_width, roof_height }
 import ./brush { Brush, above, standing_quad }
 import ./setting { Setting }
@@ -18,6 +19,7 @@ pub fn risen(building: Building, year: F32) -> F32 {
 fn ruin_left(building: Building, year: F32) -> F32 {
   if not building.leaves_ruin or year <= building.life.falls { return 0 }
   saturate(1 - (year - building.life.falls) / ruin_years)
+    * smoothstep(falling_years, 0, year - building.cleared)
 }
 
 pub fn quad(building: Building, setting: Setting) -> Quad {
