@@ -58,6 +58,28 @@ test "an oak clears away a ruin, which the years before it keep" {
   expect_same_look(valley, before, before.era)
 }
 
+fn oaks_around(valley: Valley, at: Vec2) -> Int {
+  valley.woods.trees()
+    .count(tree => tree.life.goes_on() and tree.species == :oak and (tree.at - at).length() < 110)
+}
+
+// No town's fields come near either spot, so the ground around it stays wild.
+test "young oaks spread into a grove, which outlives the oak, and then is forgotten" {
+  set_time_limit(120s)
+  stake = each(oak_at(1450, 600), oak_at(200, 950))
+  var valley = Valley(1), counts = List<Int>()
+  for era in 0..=30 {
+    counts.push(oaks_around(valley, point_of(stake.place)))
+    valley.forget_before(era)
+    valley.grow(stakes: if era == 0 { [stake] } else { [] })
+  }
+
+  // The oak is gone in era 17.
+  expect counts[0] < counts[1] < counts[3] < counts[5] < counts[9]
+  expect counts[9..=21].all(count => count > 100) and counts[30] < 50
+  expect valley.oaks.all.is_empty() and valley.answers.is_empty()
+}
+
 test "the river takes one stake at once, and the other's oak an era later" {
   set_time_limit(120s)
   var valley = Valley(1)

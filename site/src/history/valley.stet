@@ -91,7 +91,7 @@ pub fn Valley.grow(edit self, stakes: [Stake] = []) {
   @lanes.wear(edit uses, @lattice, @towns, year)
   @houses.build(edit @rng, edit uses, @towns, age, year)
   @fields.farm(edit @rng, edit uses, @towns, year)
-  @woods.grow(edit @rng, @land, uses, year)
+  @woods.grow(edit @rng, @land, uses, @oaks, year)
   @homestead.rebuild(edit @rng, age, year)
   @homestead.tend_pear(edit @rng, year)
   @era += 1

@@ -6,6 +6,7 @@ import ./chance { between, jitter }
 import ./land { Land, extent, hilltop }
 import ./land_use { LandUse }
 import ./life { Life, falling_years }
+import ./oaks { Oaks }
 import ../rules/places
 
 const spacing = 16
@@ -51,7 +52,7 @@ pub fn Woods.trees(self) -> List<Tree> {
   @felled + @sites.filter_map(site => site.tree)
 }
 
-pub fn Woods.grow(edit self, edit rng: Rng, land: Land, uses: LandUse, year: F32) {
+pub fn Woods.grow(edit self, edit rng: Rng, land: Land, uses: LandUse, planted: Oaks, year: F32) {
   claim every past: F32 {
     if past <= year { @agrees(old self, past) }
   }
@@ -62,7 +63,8 @@ pub fn Woods.grow(edit self, edit rng: Rng, land: Land, uses: LandUse, year: F32
     }
 
     is_wild = uses.at(site.at) == :wild
-    vigor = vigor_at(site, land, year)
+    seeding = planted.seeding(site.at, year)
+    vigor = max(vigor_at(site, land, year), seeding)
     if edit site.tree is some(tree) {
       if is_wild and year - tree.life.born < between(edit rng, 60, 260 + vigor * 900) { continue }
       tree.life.end(edit rng, year)
@@ -71,7 +73,7 @@ pub fn Woods.grow(edit self, edit rng: Rng, land: Land, uses: LandUse, year: F32
     }
 
     if is_wild and between(edit rng, 0, 1) < vigor * 0.7 + 0.004 {
-      site.tree = sapling(edit rng, site, land, year)
+      site.tree = sapling(edit rng, site, land, seeding > 0, year)
     }
   }
 }
@@ -91,17 +93,18 @@ fn vigor_at(site: Site, land: Land, year: F32) -> F32 {
   smoothstep(0.58, 0.66, broad * 0.65 + fine * 0.35 + min(site.altitude, 0.5) * 0.12)
 }
 
-fn sapling(edit rng: Rng, site: Site, land: Land, year: F32) -> Tree {
+fn sapling(edit rng: Rng, site: Site, land: Land, is_acorn: Bool, year: F32) -> Tree {
   grove = noise(land.origin + site.at / 230 + vec2(40, year / 600)) + between(edit rng, -0.07, 0.07)
   harshness = site.altitude + land.cold(year) * 0.6 + between(edit rng, -0.12, 0.12)
-  species = species_for(grove, harshness)
+  species = if is_acorn { Species.oak } else { species_for(grove, harshness) }
+  leaves = if is_acorn { srgb(species.leaves).mix(oaks.leaves, 0.4) } else { srgb(species.leaves) }
   Tree {
     // The river runs on past the valley's ends, where no map of uses would keep a tree out of it.
     at: vec2(site.at.x.clamp(0, extent.x), site.at.y),
     life: Life.beginning(edit rng, year),
     species,
     height: species.height * between(edit rng, 0.8, 1.25),
-    leaves: srgb(species.leaves) * between(edit rng, 0.7, 1.1),
+    leaves: leaves * between(edit rng, 0.7, 1.1),
   }
 }
 
