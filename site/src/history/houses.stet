@@ -76,6 +76,7 @@ pub fn Houses.build(
     if past <= year { @agrees(old self, past) }
   }
 
+  first_lots = @first_lots(uses, towns, year)
   for edit lot in @lots {
     invariant every other in @lots { other.is_sound() }
     invariant every past: F32 {
@@ -84,7 +85,7 @@ pub fn Houses.build(
 
     distance = remoteness(towns, lot.at, year + era_years)
     is_free = uses.at(lot.at) == :wild
-    is_wanted = is_free and distance < lot.reach()
+    is_wanted = is_free and (distance < lot.reach() or first_lots.has(lot.at))
     if edit lot.building is some(building) {
       is_replaced = rng.chance(if building.design.style == age.style { 0.08 } else { 0.5 })
       if is_replaced or not is_wanted {
@@ -101,6 +102,17 @@ pub fn Houses.build(
   }
 
   if age.number != @age { @raise_tower(edit rng, age, year) }
+}
+
+// A town of yours begins with a house on the nearest free lot, however little room it has.
+fn Houses.first_lots(self, uses: LandUse, towns: [Town], year: F32) -> List<Vec2> {
+  towns
+    .filter(
+      town => town.is_yours and not town.is_lived_in(year) and town.is_lived_in(year + era_years)
+    )
+    .filter_map(town => {
+      @lots.filter(lot => uses.at(lot.at) == :wild).min_by(lot => (lot.at - town.at).length())?.at
+    })
 }
 
 // Carts away the ruins in a circle, early in the era that follows `year`.

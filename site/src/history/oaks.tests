@@ -1,15 +1,12 @@
-import random { Rng }
+import random
 import ../looks { expect_same_look }
 import ../picture/buildings
 import ../picture/setting { Setting }
+import ../planter { drawn_place, oak_at }
 import ../rules/stakes { Stake }
 import ./houses { Building }
 import ./land { place_of }
 import ./valley { Valley }
-
-fn oak_at(x: places.Along, y: places.Across) -> Stake {
-  Stake { kind: :oak, place: Place { x, y } }
-}
 
 // Whether the painter draws anything of a building or its ruin.
 fn is_drawn(building: Building, year: F32) -> Bool {
@@ -100,18 +97,6 @@ fn is_wet(valley: Valley, at: Vec2) -> Bool? {
   )
   nearest = shores.min() else panic("there's always a river")
   if 0 <= nearest < 8 { none } else { nearest < 0 }
-}
-
-// Half of the places are on the river's plain, and some of the rest are on the valley's very edge.
-fn drawn_place(edit rng: Rng) -> Place {
-  x = F32(rng.below(1800) - 100)
-  y = if rng.chance(0.5) {
-    land.floor_y(x) + F32(rng.below(300) - 150)
-  } else {
-    F32(rng.below(1200) - 100)
-  }
-
-  place_of(shading.vec2(x, y))
 }
 
 test "wherever oaks are planted, only water and age fell them, and each keeps its clearing" {

@@ -15,13 +15,24 @@ const name_ends = [
   "worth",
 ]
 
-// `gateway` is where its road leaves the valley.
-pub data Town { name: Text, at: Vec2, gateway: Vec2, founded: F32, span: F32, greatest_radius: F32 }
+// `gateway` is where its road leaves the valley. It `is_yours` if it grew from a stake.
+pub data Town {
+  name: Text,
+  at: Vec2,
+  gateway: Vec2,
+  founded: F32,
+  span: F32,
+  greatest_radius: F32,
+  is_yours: Bool,
+}
 
 // How far it is through its life, from 0 to 1.
 pub fn Town.progress(self, year: F32) -> F32 { (year - @founded) / @span }
 
 pub fn Town.is_lived_in(self, year: F32) -> Bool { 0 < @progress(year) < 1 }
+
+// Whether it's lived in, or about to be.
+fn Town.holds_name(self, year: F32) -> Bool { @progress(year) < 1 }
 
 pub fn Town.radius(self, year: F32) -> F32 {
   if not @is_lived_in(year) { return 0 }
@@ -43,20 +54,27 @@ pub fn remoteness(towns: [Town], at: Vec2, year: F32) -> F32 {
 
 // Settlers are likelier to come to an empty valley, and always do when no town is young.
 pub fn settle(edit towns: List<Town>, edit rng: Rng, lattice: Lattice, year: F32) {
-  // A new town never takes the name of one that's still lived in.
-  claim every town in towns[(old towns).size..] {
-    every other in old towns {
-      if other.is_lived_in(year) { town.name != other.name }
-    }
-  }
-
   is_needed = not towns.any(town => town.progress(year) < 0.3)
   room = max(4 - towns.count(town => town.is_lived_in(year)), 0)
   if not (is_needed or rng.chance(F64(room) * 0.2)) { return }
 
   sites = List.filled_by(7, _ => vec2(between(edit rng, 150, 1450), between(edit rng, 130, 870)))
   best = sites.max_by(site => appeal(site, towns, year)) else panic("there are seven sites")
-  at = lattice.corners[lattice.corner_near(best)]
+  found(edit towns, edit rng, lattice.corners[lattice.corner_near(best)], year, is_yours: false)
+}
+
+// Founds a town in the era that follows `year`.
+pub fn found(edit towns: List<Town>, edit rng: Rng, at: Vec2, year: F32, is_yours: Bool) {
+  claim towns.size == (old towns).size + 1 and identical(towns[..towns.size - 1], (old towns)[..])
+  claim towns.last() is some(town) and identical(town.at, at) and town.is_yours == is_yours
+
+  // A new town never takes the name of one that's still lived in, or that's founded along with it.
+  claim every town in towns[(old towns).size..] {
+    every other in old towns {
+      if other.progress(year) < 1 { town.name != other.name }
+    }
+  }
+
   name = new_name(edit rng, towns, year)
   towns.push(Town {
     name,
@@ -68,6 +86,7 @@ pub fn settle(edit towns: List<Town>, edit rng: Rng, lattice: Lattice, year: F32
     founded: year + 10,
     span: between(edit rng, 650, 1150),
     greatest_radius: between(edit rng, 85, 200),
+    is_yours,
   })
 }
 
@@ -76,7 +95,7 @@ fn new_name(edit rng: Rng, towns: [Town], year: F32) -> Text {
   (start, end) = (rng.below(name_starts.size), rng.below(name_ends.size))
   for k in 0..name_starts.size {
     name = name_starts[(start + k) % name_starts.size] + name_ends[end]
-    if not towns.any(town => town.is_lived_in(year) and town.name == name) { return name }
+    if not towns.any(town => town.holds_name(year) and town.name == name) { return name }
   }
 
   panic("there are more names than living towns")

@@ -16,7 +16,7 @@ import ./lanes { Lanes }
 import ./lattice { Lattice }
 import ./oaks { Oaks }
 import ./river { River }
-import ./towns { Town, settle }
+import ./towns { Town, found, settle }
 import ./woods { Woods }
 
 // The valley has this many eras behind it when the page opens, and people came in the last few.
@@ -99,12 +99,17 @@ pub fn Valley.grow(edit self, stakes: [Stake] = []) {
 
 // The river has already run to the end of the era that's being written.
 fn Valley.answer(edit self, stake: Stake) {
-  era = @era + 1
-  is_lost = @river.covers(point_of(stake.place), F32(year_of(era)))
+  (at, year, era) = (point_of(stake.place), F32(year_of(@era)), @era + 1)
+  is_lost = @river.covers(at, F32(year_of(era)))
   @answers.push(Answer { stake, era, is_lost })
   if is_lost { return }
-  @oaks.plant(stake.place, era)
-  @houses.clear_ruins(point_of(stake.place), oaks.clearing + land_use.slack, F32(year_of(@era)))
+  match stake.kind {
+    :oak => {
+      @oaks.plant(stake.place, era)
+      @houses.clear_ruins(at, oaks.clearing + land_use.slack, year)
+    }
+    :town => found(edit @towns, edit @rng, at, year, is_yours: true)
+  }
 }
 
 // The ground that nothing else may have at the end of the era that's being written.

@@ -1,0 +1,69 @@
+import ../planter { drawn_place, town_at }
+import ../rules/places { paces_between, porch }
+import ./calendar { year_of }
+import ./land { point_of }
+import ./valley { Valley }
+
+// The houses that are whole in the latest era, and within so many paces of a spot.
+fn houses_near(valley: Valley, at: Vec2, paces: F32) -> Int {
+  year = F32(year_of(valley.era))
+  valley.houses.buildings().count(house => {
+    house.life.goes_on() and house.life.grown(year, 15) == 1 and (house.at - at).length() < paces
+  })
+}
+
+test "wherever a town is staked, its first flash has a house there, unless it's under water" {
+  set_time_limit(10m)
+  seed = u32(each(0..6))
+  var valley = Valley(seed), rng = random.new(seed), founded = 0
+  for _ in 0..15 {
+    for place in List.filled_by(4, _ => drawn_place(edit rng)) {
+      if paces_between(place, porch) < 200 { continue }
+      var staked = copy valley
+      staked.grow(stakes: [town_at(place.x, place.y)])
+      yours = staked.towns.filter(town => town.is_yours).map(town => town.at)
+      if staked.answers[0].is_lost {
+        expect yours.is_empty()
+      } else {
+        expect yours == [point_of(place)] and houses_near(staked, yours[0], 50) > 0
+        founded += 1
+      }
+    }
+
+    valley.grow()
+  }
+
+  expect founded > 35
+}
+
+test "your town has roads, fields, a prime and ruins" {
+  set_time_limit(120s)
+  var valley = Valley(1), sizes = List<Int>()
+  valley.grow(stakes: [town_at(1450, 600)])
+  town = copy (valley.towns.first_where(town => town.is_yours) else panic("it's on dry land"))
+  while town.is_lived_in(F32(year_of(valley.era))) {
+    sizes.push(houses_near(valley, town.at, 100))
+    expect valley.lanes.all.any(lane => lane.new_width > 0 and (lane.to - town.at).length() < 90)
+    expect valley.fields.all().any(
+      field => field.life.goes_on()
+        and (field.plot.middle() - town.at).length() < town.greatest_radius * 2
+    )
+    valley.forget_before(valley.era)
+    valley.grow()
+  }
+
+  expect 13 <= sizes.size <= 23
+  expect sizes.any(size => size > 3 * max(sizes[0], sizes[sizes.size - 1]))
+  expect valley.houses.buildings()
+    .any(ruin => ruin.leaves_ruin and (ruin.at - town.at).length() < 50)
+}
+
+test "towns that are founded together have different names, even if they draw the same one" {
+  var towns = List<Town>()
+  for _ in 0..4 {
+    var rng = random.new(1)
+    found(edit towns, edit rng, extent / 2, 1600, is_yours: true)
+  }
+
+  expect Set.of(towns.map(town => town.name)).size == 4
+}
