@@ -1,9 +1,12 @@
-// The world: a storm over a valley, and the bolts that the viewer and the storm itself call down.
+// The world: a storm over a valley, the bolts that the viewer and the storm itself call down, and
+// the stakes that those bolts answer.
 import ./history/calendar { keeps_order, year_of }
+import ./history/land { place_of, point_of }
 import ./history/valley { Valley }
 import ./news
 import ./rules/bulletin { Bulletin }
 import ./rules/places { Place, hill, paces_between, porch }
+import ./rules/stakes { Neighbors, Refusal, Stake, refusal_of }
 import ./rules/storm { Storm, ages_by_thunder, crosses, recharge_ms }
 
 const first_bolt_ms = 3000
@@ -17,10 +20,12 @@ const most_called = 6
 // This many bolts can fall while thunder crosses the valley. Only the proofs use it.
 const most_rings = 48
 
+// `stakes` are those that await a flash.
 pub type World {
   pub readonly storm: Storm = Storm(),
   pub readonly valley: Valley,
   pub readonly bulletin: Bulletin = Bulletin(),
+  pub readonly stakes: List<Stake> = [],
   called: List<Place> = [],
   next_bolt: Int = first_bolt_ms,
 }
@@ -52,6 +57,34 @@ pub fn World.call_bolt(edit self, place: Place) {
   claim @called == if old @called.size < most_called { old @called + [place] } else { old @called }
 
   if @called.size < most_called { @called.push(place) }
+}
+
+// Sets a stake for the next bolt to answer, or returns why it can't be set.
+pub fn World.set_stake(edit self, stake: Stake) -> Refusal? {
+  year_there = F32(year_of(@storm.era_at(stake.place)))
+  is_in_water = @valley.river.covers(point_of(stake.place), year_there)
+  if refusal_of(stake, is_in_water, @neighbors()) is some(refusal) { return refusal }
+  @stakes.push(stake)
+
+  // The order in which they were set mustn't change what comes of them.
+  @stakes.sort_by(other => (other.place.x, other.place.y))
+  none
+}
+
+fn World.neighbors(self) -> Neighbors {
+  living = @valley.towns.filter(town => town.is_lived_in(F32(year_of(@valley.era))))
+  Neighbors {
+    stakes: @stakes,
+    oaks: @valley.oaks.standing().map(oak => oak.place),
+    towns: living.map(town => place_of(town.at)),
+    own_towns: living.count(town => town.is_yours),
+  }
+}
+
+// A stake keeps its flag until thunder has brought its answer to its spot.
+pub fn World.flags(self) -> List<Stake> {
+  on_the_way = @valley.answers.filter(answer => @storm.era_at(answer.stake.place) < answer.era)
+  on_the_way.map(answer => answer.stake) + @stakes
 }
 
 // Thunder as it's heard on the porch, from a strike this many paces away. An echo brings no years,
@@ -149,7 +182,8 @@ fn World.strike_if_due(edit self) {
     _ = @called.remove(0)
     @next_bolt = @storm.now + patience_ms
     @valley.forget_before(@storm.settled_era)
-    @valley.grow()
+    @valley.grow(stakes: @stakes)
+    @stakes.clear()
     @bulletin.post(news.of_towns(@valley, @valley.era))
   }
 }

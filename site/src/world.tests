@@ -1,4 +1,6 @@
+import random
 import ./looks { expect_same_look }
+import ./planter { oak_at, town_at }
 
 test "left alone, the storm strikes its hill" {
   var world = World(1)
@@ -62,4 +64,89 @@ test "no more than six touches wait their turn" {
   for x in 1..=8 { world.call_bolt(Place { x, y: 0 }) }
   for _ in 0..50 { _ = world.step(100) }
   expect world.storm.strikes.map(strike => strike.place.x) == [1, 2, 3, 4, 5, 6]
+}
+
+fn run_until(edit world: World, ms: Int) {
+  while world.storm.now < ms { _ = world.step(100) }
+}
+
+fn strike_now(edit world: World, place: Place) {
+  world.call_bolt(place)
+  _ = world.step(400)
+}
+
+test "a stake belongs to the next bolt, even one that was called before it was set" {
+  var world = World(1)
+  for _ in 0..3 { world.call_bolt(hill) }
+  run_until(edit world, 200)
+  expect world.set_stake(oak_at(600, 150)) is none
+  run_until(edit world, 2900)
+  expect world.valley.answers.map(answer => (answer.stake, answer.era)) == [(oak_at(600, 150), 2)]
+
+  // Its bolt fell at 500 ms, and 250 paces away.
+  run_until(edit world, 3000)
+  expect world.flags() == [oak_at(600, 150)]
+  _ = world.step(1)
+  expect world.flags() == []
+}
+
+// The river comes to this spot in 1650, and the hill's thunder takes three seconds to bring that.
+test "water is judged by the spot's own year, and not by the flash's or the porch's" {
+  var world = World(1)
+  run_until(edit world, 5900)
+  var early = copy world
+  expect early.set_stake(oak_at(330, 595)) is none
+  run_until(edit world, 6100)
+  expect world.set_stake(oak_at(330, 595)) == :water
+}
+
+test "a pond is water" {
+  var world = World(1)
+  run_until(edit world, 19_000)
+  pond =
+    world.valley.river.old_beds.max_by(bed => bed.half_width_in(1650)) else panic("it has beds")
+  expect world.valley.river.course.all(at => (at - pond.from).length() > 15)
+  expect world.set_stake(Stake { kind: :oak, place: place_of(pond.from) }) == :water
+}
+
+test "the limits count stakes, and what's alive in the latest flash" {
+  set_time_limit(120s)
+  var world = World(1)
+  for k in 0..11 { expect world.set_stake(oak_at(600 + k * 40, 20)) is none }
+  for stake in [oak_at(1080, 435), town_at(1450, 600), town_at(100, 100)] {
+    expect world.set_stake(stake) is none
+  }
+
+  expect world.set_stake(oak_at(20, 980)) == :enough_oaks
+  strike_now(edit world, hill)
+  expect world.set_stake(oak_at(20, 980)) == :enough_oaks
+  expect world.set_stake(oak_at(600, 59)) == :taken
+  expect world.set_stake(town_at(1450, 749)) == :near_town
+  expect world.set_stake(town_at(1400, 980)) is none
+  expect world.set_stake(town_at(20, 980)) == :enough_towns
+
+  // This flash shows that the river has one oak, long before its thunder gets there.
+  strike_now(edit world, hill)
+  expect world.set_stake(oak_at(20, 980)) is none
+  expect world.set_stake(oak_at(100, 980)) == :enough_oaks
+
+  // No town lasts for 1,200 years.
+  for _ in 0..24 { strike_now(edit world, hill) }
+  expect world.neighbors().own_towns == 0 and world.neighbors().oaks == []
+}
+
+test "the same stakes give the same history, in any order, however the bolts fall" {
+  set_time_limit(10m)
+  stakes = [oak_at(600, 150), town_at(1450, 600)] + each(List<Stake>(), [town_at(100, 100)])
+  var slow = World(1), quick = World(1), unstaked = Valley(1), rng = random.new(1)
+  for stake in stakes { expect slow.set_stake(stake) is none }
+  for stake in stakes.reversed() { expect quick.set_stake(stake) is none }
+  for era in 1..=20 {
+    run_until(edit slow, era * 17_000 - 14_000)
+    strike_now(edit quick, Place { x: rng.below(1601), y: rng.below(1001) })
+    unstaked.grow()
+    expect slow.valley.era == era and quick.valley.era == era
+    expect_same_look(slow.valley, quick.valley, era)
+    expect quick.valley.river == unstaked.river
+  }
 }

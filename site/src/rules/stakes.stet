@@ -1,6 +1,51 @@
-// The stakes that the viewer sets in the ground, for the next flash to answer.
-import ./places { Place }
+// The stakes that the viewer sets in the ground for the next flash to answer, and where they may
+// go.
+import ./places { Place, hill, paces_between, porch }
 
 pub type Kind = oak | town
 
 pub data Stake { kind: Kind, place: Place }
+
+const most_oaks = 12
+const most_towns = 3
+
+pub table Refusal | words: Str {
+  garden          | "That's your garden."
+  hilltop         | "Nothing lasts on the storm's hill."
+  water           | "That's water."
+  taken           | "That ground is taken."
+  near_town       | "Too near another town."
+  enough_oaks     | "You have twelve oaks already."
+  enough_towns    | "You have three towns already."
+}
+
+// What a new stake has to keep clear of. That's the stakes that await a flash, and what's alive in
+// the latest one: the viewer's oaks, and every town, of which `own_towns` are the viewer's.
+pub data Neighbors { stakes: List<Stake>, oaks: List<Place>, towns: List<Place>, own_towns: Size }
+
+// The first reason that applies, or none if the stake may be set.
+pub fn refusal_of(stake: Stake, is_in_water: Bool, near: Neighbors) -> Refusal? {
+  (kind, place) = (stake.kind, stake.place)
+  if paces_between(place, porch) < 200 { return :garden }
+  if paces_between(place, hill) < 100 { return :hilltop }
+  if is_in_water { return :water }
+  if near.stakes.any(other => paces_between(place, other.place) < 40)
+      or near.oaks.any(oak => paces_between(place, oak) < 40) {
+    return :taken
+  }
+
+  alike = near.stakes.filter(other => other.kind == kind)
+  match kind {
+    :oak => if near.oaks.size + alike.size >= most_oaks { return :enough_oaks }
+    :town => {
+      if alike.any(other => paces_between(place, other.place) < 150)
+          or near.towns.any(town => paces_between(place, town) < 150) {
+        return :near_town
+      }
+
+      if near.own_towns + alike.size >= most_towns { return :enough_towns }
+    }
+  }
+
+  none
+}
