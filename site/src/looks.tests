@@ -83,6 +83,6 @@ pub fn expect_same_look(valley: Valley, shown: Valley, era: Int) {
   expect lanes_of(valley, year) == lanes_of(shown, year)
   expect towns_of(valley, year) == towns_of(shown, year)
   expect news.of_home(valley, era, View(1600, 1000)) == news.of_home(shown, era, View(1600, 1000))
-  expect news.of_towns(valley, era) == news.of_towns(shown, era)
+  expect news.of_valley(valley, era) == news.of_valley(shown, era)
   expect news.of_winter(valley, era) == news.of_winter(shown, era)
 }

@@ -44,19 +44,45 @@ fn words_for(room: Room) -> Text {
   }
 }
 
+// The lines that go in the bulletin, and share its places.
+pub fn of_valley(valley: Valley, era: Int) -> List<Line> {
+  of_towns(valley, era) + of_oaks(valley, era) + of_lost_stakes(valley, era)
+}
+
 // This goes by `is_lived_in`, as a town's name on the map does.
-pub fn of_towns(valley: Valley, era: Int) -> List<Line> {
+fn of_towns(valley: Valley, era: Int) -> List<Line> {
   valley.towns.filter_map(town => {
     is_there = town.is_lived_in(F32(year_of(era)))
     if is_there == town.is_lived_in(F32(year_of(era - 1))) { return none }
-    text: Text = if is_there {
-      "{town.name} is founded."
-    } else {
-      "The last lamp goes out in {town.name}."
+    text: Text = match (is_there, town.is_yours) {
+      (true, false) => "{town.name} is founded."
+      (true, true) => "Your town of {town.name} is founded."
+      (false, false) => "The last lamp goes out in {town.name}."
+      (false, true) => "The last lamp goes out in your town of {town.name}."
     }
 
     Line { text, era, subject: place_of(town.at) }
   })
+}
+
+fn of_oaks(valley: Valley, era: Int) -> List<Line> {
+  valley.oaks.all.filter(oak => oak.era == era or is_in(era, oak.life.falls)).map(oak => {
+    text: Text = if oak.era == era {
+      "Your oak takes root."
+    } else if oak.is_drowned {
+      "The river takes your oak of {year_of(oak.era)}."
+    } else {
+      "Your oak of {year_of(oak.era)} falls."
+    }
+
+    Line { text, era, subject: oak.place }
+  })
+}
+
+fn of_lost_stakes(valley: Valley, era: Int) -> List<Line> {
+  valley.answers
+    .filter(answer => answer.era == era and answer.is_lost)
+    .map(answer => Line { text: "The river takes your stake.", era, subject: answer.stake.place })
 }
 
 pub fn of_winter(valley: Valley, era: Int) -> List<Line> {

@@ -4,21 +4,58 @@ import random { Rng }
 import shading { Vec2, vec2 }
 import ./captions { Captions }
 import ./history/calendar { year_of }
-import ./history/land { doorstep, place_of }
+import ./history/land { doorstep, place_of, point_of }
 import ./history/valley { Valley }
 import ./picture/home { Piece }
 import ./picture/view { View }
+import ./planter { drawn_place }
 import ./rules/places { Place, porch }
+import ./rules/stakes { Stake }
 import ./rules/storm { Strike }
 import ./world { World }
 
-// `frames` has the time at which each frame ended. `has_overflowed` says that there have been more
-// lines about towns than can be shown.
+// `frames` has the time at which each frame ended, and `staked` has the stakes that await a bolt.
+// `lines` has what the stakes and their oaks have led to, with each one's era and spot, and `oaks`
+// has those that stand, with their first eras. `has_overflowed` says that there have been more
+// lines about towns than can be shown, and `has_repeated` that two of them read alike.
 data Record {
   valley: Valley,
   strikes: List<Strike> = [],
   frames: List<Int> = [],
+  staked: List<Stake> = [],
+  oaks: List<(Int, Vec2)> = [],
+  lines: List<(Int, Vec2, Text)> = [],
   has_overflowed: Bool = false,
+  has_repeated: Bool = false,
+}
+
+fn Record.grow(edit self) {
+  stakes = @staked.sorted_by(stake => (stake.place.x, stake.place.y))
+  @staked.clear()
+  @valley.grow(stakes: stakes)
+  (era, year) = (@valley.era, year_of(@valley.era))
+  for (first, at) in replace(edit @oaks, []) {
+    if @valley.river.covers(at, F32(year)) {
+      @lines.push((era, at, "The river takes your oak of {year_of(first)}."))
+    } else if year == year_of(first) + 800 {
+      @lines.push((era, at, "Your oak of {year_of(first)} falls."))
+    } else {
+      @oaks.push((first, at))
+    }
+  }
+
+  var lost = List<(Int, Vec2, Text)>()
+  for stake in stakes {
+    at = point_of(stake.place)
+    if @valley.river.covers(at, F32(year)) {
+      lost.push((era, at, "The river takes your stake."))
+    } else if stake.kind == :oak {
+      @lines.push((era, at, "Your oak takes root."))
+      @oaks.push((era, at))
+    }
+  }
+
+  @lines.append(lost)
 }
 
 // The first frame in which this point was in this era or a later one.
@@ -55,21 +92,33 @@ fn Record.home_lines(self, era: Int, view: View) -> List<Text> {
   lines
 }
 
-// All the lines about towns that have been told since the porch came to this era, with their eras.
+// The lines about towns and stakes that were told since the porch came to this era, with their
+// eras.
 fn Record.town_lines(self, present: Int) -> List<(Int, Text)> {
   since = @reached(doorstep, present) else panic("the porch is in this era")
   var lines = List<(Int, Int, Text)>()
   for era in 1..=present {
     for town in @valley.towns {
       words = if happens_in(era, town.founded) {
-        "{town.name} is founded."
+        if town.is_yours {
+          "Your town of {town.name} is founded."
+        } else {
+          "{town.name} is founded."
+        }
       } else if happens_in(era, town.founded + town.span) {
-        "The last lamp goes out in {town.name}."
+        whose = if town.is_yours { "your town of " } else { "" }
+        "The last lamp goes out in {whose}{town.name}."
       } else {
         continue
       }
 
       if @told(town.at, era) is some(frame) and frame >= since { lines.push((frame, era, words)) }
+    }
+  }
+
+  for (era, at, words) in @lines {
+    if era <= present and @told(at, era) is some(frame) and frame >= since {
+      lines.push((frame, era, words))
     }
   }
 
@@ -83,9 +132,16 @@ fn Record.winter_lines(self, era: Int) -> List<Text> {
   [if after { "The long winter begins." } else { "The snow lets go." }]
 }
 
+fn latest_of_each(lines: [(Int, Text)]) -> List<(Int, Text)> {
+  List
+    .filled_by(lines.size, k => k)
+    .filter(k => not lines[k + 1..].has(lines[k]))
+    .map(k => lines[k])
+}
+
 fn Record.news(self, era: Int, view: View) -> Text {
   if era == 0 { return "The old pear tree is heavy with fruit." }
-  towns = @town_lines(era)
+  towns = latest_of_each(@town_lines(era))
   lines = @home_lines(era, view).map(words => (era, words))
     + towns[max(towns.size - 3, 0)..]
     + @winter_lines(era).map(words => (era, words))
@@ -106,7 +162,7 @@ fn Record.watch(edit self, edit world: World, edit rng: Rng, ms: Int) {
     @frames.push(world.storm.now)
     if world.storm.strikes.last() is some(strike) and strike.era > @valley.era {
       @strikes.push(strike)
-      @valley.grow()
+      @grow()
     }
 
     era = world.storm.era_at(porch)
@@ -115,18 +171,27 @@ fn Record.watch(edit self, edit world: World, edit rng: Rng, ms: Int) {
       expect Captions(world, view, vec2(F32(width), F32(height))).news == @news(era, view)
     }
 
-    if era > 0 and @town_lines(era).size > 3 { @has_overflowed = true }
+    if era == 0 { continue }
+    told = @town_lines(era)
+    if latest_of_each(told).size > 3 { @has_overflowed = true }
+    if latest_of_each(told).size < told.size { @has_repeated = true }
+  }
+}
+
+fn Record.try_stakes(edit self, edit world: World, edit rng: Rng) {
+  for _ in 0..rng.below(6) {
+    stake = Stake { kind: if rng.chance(0.8) { :oak } else { :town }, place: drawn_place(edit rng) }
+    if world.set_stake(stake) is none { @staked.push(stake) }
   }
 }
 
 // Each spell is a run of bolts in one place, a bolt beside the house, and a lull.
-test "in any storm, the news is just what the model says" {
-  set_time_limit(10m)
-  seed = u32(each(0..12))
+fn expect_modeled_news(seed: u32, has_stakes: Bool) {
   var world = World(seed), record = Record { valley: Valley(seed) }, rng = random.new(seed)
   for bolts in [rng.below(5), 30, rng.below(12), 30, 40] {
     far = Place { x: rng.below(1601), y: rng.below(1001) }
     for _ in 0..bolts {
+      if has_stakes { record.try_stakes(edit world, edit rng) }
       world.call_bolt(far)
       record.watch(edit world, edit rng, 400)
     }
@@ -135,5 +200,15 @@ test "in any storm, the news is just what the model says" {
     record.watch(edit world, edit rng, 3000 + rng.below(25_000))
   }
 
-  expect record.has_overflowed
+  expect record.has_overflowed and record.has_repeated == has_stakes
+}
+
+test "in any storm, the news is just what the model says" {
+  set_time_limit(10m)
+  expect_modeled_news(u32(each(0..12)), false)
+}
+
+test "in any storm and with any stakes, the news is just what the model says" {
+  set_time_limit(10m)
+  expect_modeled_news(u32(each(0..4)), true)
 }

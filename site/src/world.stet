@@ -38,7 +38,7 @@ pub type World {
   // The storm's own bolt waits out its patience after the last, and is never further off than that.
   claim every strike in @storm.strikes { @next_bolt >= strike.time + patience_ms }
   claim @next_bolt <= @storm.now + patience_ms
-  // A town's line is told as soon as thunder has brought it, and no sooner.
+  // A line is told as soon as thunder has brought it, and no sooner.
   claim every line in @bulletin.told {
     line.era <= min(@storm.era_at(porch), @storm.era_at(line.subject))
   }
@@ -141,12 +141,12 @@ pub fn World.step(edit self, ms: Size) -> List<Rumble> {
     @valley.agrees(old @valley, F32(year_of(era)))
   }
 
-  // Each bolt posts its era's news of the towns. A line waits until it comes, is told once, and
+  // Each bolt posts its era's news of the valley. A line waits until it comes, is told once, and
   // stays until the porch's year changes.
   spec waited = old @bulletin.waiting
   claim @bulletin.waiting
     == waited.filter(line => not line.has_come(@storm))
-      + (if is_due and is_charged { news.of_towns(@valley, @valley.era) } else { [] })
+      + (if is_due and is_charged { news.of_valley(@valley, @valley.era) } else { [] })
   claim @bulletin.told
     == (if @storm.era_at(porch) == before.era_at(porch) { old @bulletin.told } else { [] })
       + waited.filter(line => line.has_come(@storm))
@@ -184,6 +184,6 @@ fn World.strike_if_due(edit self) {
     @valley.forget_before(@storm.settled_era)
     @valley.grow(stakes: @stakes)
     @stakes.clear()
-    @bulletin.post(news.of_towns(@valley, @valley.era))
+    @bulletin.post(news.of_valley(@valley, @valley.era))
   }
 }
