@@ -10,6 +10,7 @@ import ./history/valley { Valley }
 import ./news
 import ./picture/farmland
 import ./picture/figures { figures_of }
+import ./picture/great_oak
 import ./picture/home { pieces_of }
 import ./picture/setting { Setting }
 import ./picture/view { View }
@@ -47,11 +48,15 @@ fn sketches_of(valley: Valley, year: F32) -> List<Sketch> {
     sketch(figure.quad(setting), 5, at => figure.color_at(setting, at))
   })
 
+  oaks = great_oak.in_order(valley.oaks, view).filter_map(oak => {
+    sketch(oak.quad(still), 10, at => oak.color_at(still, at))
+  })
+
   pieces = pieces_of(valley.homestead).filter_map(piece => {
     sketch(piece.quad(still), 40, at => piece.color_at(still, at))
   })
 
-  fields + standing + pieces
+  fields + standing + oaks + pieces
 }
 
 fn reaches_of(valley: Valley, year: F32) -> List<Reach> {

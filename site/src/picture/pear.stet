@@ -10,7 +10,7 @@ import ./ground { snow }
 import ./setting { Setting }
 import ./shapes { box, ellipse, hash, segment }
 
-const full_height: F32 = 128
+pub const full_height: F32 = 128
 const clumps = 13
 const golden_angle: F32 = 2.4
 

@@ -12,6 +12,7 @@ import ../history/woods { Tree }
 import ./buildings { glow_at, glow_quad }
 import ./farmland
 import ./figures { Figure, figures_of }
+import ./great_oak { GreatOak }
 import ./ground
 import ./home { Piece, pieces_of }
 import ./passersby
@@ -33,6 +34,7 @@ pub type Scene {
   fields: gpu.Buffer<Field>,
   buildings: gpu.Buffer<Building>,
   figures: gpu.Buffer<Figure>,
+  oaks: gpu.Buffer<GreatOak>,
   home: gpu.Buffer<Piece>,
   roosts: gpu.Buffer<Tree>,
 }
@@ -49,6 +51,7 @@ pub fn Scene.new(valley: Valley, relief: g.Texture, view: View) -> Scene {
     fields: gpu.Buffer.of(farmland.in_order(valley.fields)),
     buildings: gpu.Buffer.of(valley.houses.buildings()),
     figures: gpu.Buffer.of(figures_of(valley, view)),
+    oaks: gpu.Buffer.of(great_oak.in_order(valley.oaks, view)),
     home: gpu.Buffer.of(pieces_of(valley.homestead)),
     roosts: gpu.Buffer.of(valley.woods.trees().filter(passersby.has_bird)),
   }
@@ -70,6 +73,7 @@ pub fn Scene.paint(self, edit frame: g.Frame, years: YearMap, time: F32) -> g.Te
     passersby.draw_boats(edit pass, @reaches, @view, years, time)
     passersby.draw_lanterns(edit pass, @lanes, @view, years, time)
     @paint_figures(edit pass, years, time)
+    @paint_oaks(edit pass, years, time)
     @paint_home(edit pass, years, time)
   })
 }
@@ -115,6 +119,16 @@ fn Scene.paint_figures(self, edit pass: g.RenderPass, years: YearMap, time: F32)
     :premultiplied,
     figure => figure.quad(@setting_at(figure.at(), years, time)),
     (pixel, figure) => figure.color_at(@setting_at(figure.at(), years, time), pixel.position_2d()),
+  )
+}
+
+// These come after the other figures, so that no wood or town can hide one.
+fn Scene.paint_oaks(self, edit pass: g.RenderPass, years: YearMap, time: F32) {
+  pass.draw_quads(
+    @oaks,
+    :premultiplied,
+    oak => oak.quad(@setting_at(oak.at, years, time)),
+    (pixel, oak) => oak.color_at(@setting_at(oak.at, years, time), pixel.position_2d()),
   )
 }
 

@@ -1,0 +1,89 @@
+// An oak of the viewer's. It stands in a ring of white stones, and its crown has a pale rim, so
+// that it's easy to pick out both in a wood and in a silver flash.
+import shading {
+  Quad, Rgba, Vec2, abs, direction, noise, saturate, sin, smoothstep, sqrt, srgb, vec2,
+}
+import ../history/life { Life }
+import ../history/oaks { Oaks, leaves, sapling_years }
+import ./brush { Brush, above, standing_quad }
+import ./ground { snow }
+import ./pear { full_height }
+import ./setting { Setting }
+import ./shapes { ellipse, hash, segment }
+import ./view { View }
+
+// It has its full height this long after its first flash.
+const growing_years: F32 = 200
+
+const clumps = 11
+const stones = 10
+const golden_angle: F32 = 2.4
+
+const bark = srgb(0x6b4a32)
+const dark_leaves = srgb(0x3c7a2c)
+const chalk = srgb(0xf6f1d8)
+
+pub data GreatOak { at: Vec2, life: Life }
+
+// They're painted from the top of the sheet down, in an order that no later era can change.
+pub fn in_order(oaks: Oaks, view: View) -> List<GreatOak> {
+  oaks.all
+    .map(oak => GreatOak { at: oak.at(), life: oak.life })
+    .sorted_by(oak => (view.turn(oak.at).y, view.turn(oak.at).x))
+}
+
+fn GreatOak.height(self, year: F32) -> F32 {
+  full_height * sqrt(saturate((year - @life.born) / (sapling_years + growing_years)))
+    * (1 - @life.fallen(year))
+}
+
+pub fn GreatOak.quad(self, setting: Setting) -> Quad {
+  height = @height(setting.year)
+  standing_quad(setting.foot, height * 0.7, height * 1.1)
+}
+
+pub fn GreatOak.color_at(self, setting: Setting, point: Vec2) -> Rgba {
+  height = max(@height(setting.year), 0.01)
+  upright = above(setting.foot, point) / height
+  lean = sin(setting.time * 0.8 + @at.x) * 0.015 + setting.tremor * 0.08
+  at = vec2(upright.x - lean * upright.y * upright.y, upright.y)
+  quirk = hash(@at)
+
+  var brush = Brush { pixel: setting.pixel / height }
+  brush.shadow(at, 0.4)
+  paint_stones(edit brush, upright, min(17 / height, 0.33))
+  trunk = segment(at, vec2(0, 0), vec2(0, 0.5)) - 0.075 + at.y * 0.1
+  boughs = segment(vec2(abs(at.x), at.y), vec2(0, 0.2), vec2(0.27, 0.46)) - 0.022
+  brush.outline(max(min(trunk, boughs), -at.y), bark * (1.2 - smoothstep(-0.04, 0.04, at.x) * 0.7))
+
+  leafy = noise(at * 30 + quirk * 50)
+  var crown: F32 = 1
+  for k in 0..clumps { crown = min(crown, from_clump(at, k, quirk).length()) }
+  brush.fill(crown - 0.14 - leafy * 0.03 - min(3 / height, 0.05), chalk)
+  for k in 0..clumps {
+    paint_clump(edit brush, from_clump(at, k, quirk), leafy, setting.cold)
+  }
+
+  brush.color
+}
+
+fn paint_stones(edit brush: Brush, at: Vec2, radius: F32) {
+  for k in 0..stones {
+    stone = direction((F32(k) + 0.5) * 6.283 / stones) * vec2(1, 0.42)
+    brush.outline(ellipse(at - stone * radius, vec2(0.16, 0.13) * radius), chalk)
+  }
+}
+
+// The clumps spiral in to the middle of the crown, and each `quirk` starts them somewhere else.
+fn from_clump(at: Vec2, k: Int, quirk: F32) -> Vec2 {
+  outward = direction(F32(k) * golden_angle + quirk * 6) * sqrt(1 - F32(k) / clumps)
+  at - vec2(0, 0.63) - outward * vec2(0.36, 0.22)
+}
+
+fn paint_clump(edit brush: Brush, at: Vec2, leafy: F32, cold: F32) {
+  lit = smoothstep(-0.18, 0.14, at.y - at.x * 0.7 + (leafy - 0.5) * 0.16)
+  brush.outline(
+    at.length() - 0.14 - leafy * 0.03,
+    dark_leaves.mix(leaves, lit).mix(snow, cold * lit * 0.6),
+  )
+}
