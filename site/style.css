@@ -1,6 +1,8 @@
 :root {
   --paper: #f3ead2;
   --silver: #d5e2f7;
+  --gold: #ffcf4a;
+  --leaf: #b4e04a;
   --night: #0b1322;
 }
 
@@ -22,11 +24,19 @@ canvas {
   cursor: crosshair;
 }
 
-button {
+/* Touches between the buttons go through to the map. */
+.buttons {
   position: fixed;
   top: 1.4rem;
   right: 1.4rem;
-  min-width: 5.4rem;
+  display: flex;
+  gap: 0.4rem;
+  pointer-events: none;
+}
+
+button {
+  pointer-events: auto;
+  min-width: 4.2rem;
   padding: 0.45rem 0.9rem;
   font: inherit;
   font-size: 0.9rem;
@@ -36,7 +46,9 @@ button {
   cursor: pointer;
 }
 
+button.sound { min-width: 5.4rem; }
 button:hover { background: var(--night); }
+button[aria-pressed="true"] { color: var(--night); background: var(--paper); }
 
 .notice { position: fixed; inset: 45% 1rem auto; text-align: center; }
 
@@ -76,6 +88,17 @@ button:hover { background: var(--night); }
   border-radius: 1em;
 }
 
+/* The foot of the icon's pole is a quarter of the way across it, and just above its bottom. */
+.flag {
+  position: absolute;
+  display: flex;
+  translate: -25% -92%;
+  filter: drop-shadow(0 0 1px var(--night)) drop-shadow(0 0 1px var(--night));
+}
+
+.flag path { fill: var(--leaf); }
+.flag.for-town path { fill: var(--gold); }
+
 /* The place that Space will strike. */
 .aim {
   position: fixed;
@@ -105,6 +128,7 @@ h1 { font-size: 0.7rem; font-weight: normal; letter-spacing: 0.2em; text-transfo
 .year { font-size: 2.2rem; line-height: 1.15; color: #ffcf85; }
 .news { font-size: 0.88rem; font-style: italic; }
 header .coming { margin-top: 0.45rem; font-size: 0.88rem; color: var(--silver); }
+header .advice { font-size: 0.88rem; color: var(--gold); }
 
 /* On a small screen the title shrinks to a strip along the bottom, clear of the porch. */
 @media (max-width: 700px), (max-height: 520px) {
@@ -112,6 +136,6 @@ header .coming { margin-top: 0.45rem; font-size: 0.88rem; color: var(--silver); 
   h1 { display: none; }
   .lettering { outline: none; }
   .year { float: left; margin-right: 0.7rem; font-size: 1.9rem; }
-  .news, header .coming { margin: 0; font-size: 0.75rem; }
-  button { top: 0.6rem; right: 0.6rem; }
+  .news, header .coming, header .advice { margin: 0; font-size: 0.75rem; }
+  .buttons { top: 0.6rem; right: 0.6rem; }
 }

@@ -3,11 +3,14 @@ import browser
 import gpu
 import graphics
 import shading { Vec2, vec2 }
+import widgets/shortcuts
 import ./captions { Aim, Captions, Lettering }
+import ./choices { StakeButtons, advice }
 import ./history/land { place_of }
 import ./picture/painter { Painter }
 import ./picture/view { View }
 import ./rules/places { Place, hill }
+import ./rules/stakes { Kind, Refusal, Stake }
 import ./sound { BrowserSpeaker, Speaker }
 import ./world { World }
 
@@ -59,14 +62,42 @@ view Page(seed: u32? = none) at "/" {
   // Space strikes the hill until an arrow key has been pressed.
   var aim: Place? = none
 
-  fn touch(event: PointerEvent) {
-    uv = vec2(F32(event.x / max(event.width, 1.0)), F32(event.y / max(event.height, 1.0)))
-    @world.call_bolt(place_of(@sheet.point_at(uv)))
+  // While there's a choice, a touch or Space sets that kind of stake.
+  var choice: Kind? = none
+  var refusal: Refusal? = none
+  var listener = shortcuts.Listener()
+
+  // Choosing the same again cancels it.
+  fn choose(kind: Kind?) {
+    @choice = if kind == @choice { none } else { kind }
+    @refusal = none
   }
 
-  fn strike_aim() {
+  action refuse(reason: Refusal) {
+    restart if running
+
+    @refusal = reason
+    await sleep(3s)
+    @refusal = none
+  }
+
+  fn act_on(place: Place) {
+    kind = @choice else return @world.call_bolt(place)
+    if @world.set_stake(Stake { kind, place }) is some(reason) {
+      refuse(reason)
+    } else {
+      choose(none)
+    }
+  }
+
+  fn touch(event: PointerEvent) {
+    uv = vec2(F32(event.x / max(event.width, 1.0)), F32(event.y / max(event.height, 1.0)))
+    act_on(place_of(@sheet.point_at(uv)))
+  }
+
+  fn act_on_aim() {
     sound.wake()
-    @world.call_bolt(@aim else hill)
+    act_on(@aim else hill)
   }
 
   fn move_aim(way: Vec2) { @aim = @sheet.nudge(@aim else hill, way * aim_step) }
@@ -89,17 +120,24 @@ view Page(seed: u32? = none) at "/" {
     }
   }
 
-  <main>
+  <main
+    on.keydown={
+      if not event.repeat and @listener.press(event, choices.commands) is some(kind) {
+        choose(kind)
+      }
+    }
+  >
     <canvas
+      id="valley"
       role="img"
-      aria-label="A valley in the rain. Touch it to call down lightning, or aim with the arrow keys and press Space."
+      aria-label="A valley in the rain. Touch it to call down lightning, or aim with the arrow keys and press Space. Press O or T first to plant an oak or found a town there."
       tabindex="0"
       autofocus
       on.mount={@screen = element}
       on.pointerdown={touch(event)}
       on.pointerup={sound.wake()}
       on.keydown={match event.key {
-        " " if not event.repeat => strike_aim()
+        " " if not event.repeat => act_on_aim()
         "ArrowLeft" => move_aim(vec2(-1, 0))
         "ArrowRight" => move_aim(vec2(1, 0))
         "ArrowUp" => move_aim(vec2(0, -1))
@@ -108,12 +146,35 @@ view Page(seed: u32? = none) at "/" {
       }}
     ></canvas>
     if @has_gpu == true {
-      <Lettering captions={Captions(@world, @sheet, @window_size)}/>
+      <Lettering
+        captions={Captions(@world, @sheet, @window_size)}
+        advice={advice(@choice, @refusal)}
+      />
     }
     if @aim is some(aim) { <Aim place={aim} view={@sheet}/> }
-    <button on.click={sound.toggle()}>
-      if sound.is_on { "Mute" } else { "Listen" }
-    </button>
+
+    // The arrows and Space go to whatever has the focus, so the buttons hand it back. Someone who
+    // has tabbed to the sound's button keeps their place.
+    <div class="buttons">
+      if @has_gpu != false {
+        <StakeButtons
+          choice={@choice}
+          on.choose={
+            choose(value)
+            Window.focus("valley")
+          }
+        />
+      }
+      <button
+        class="sound"
+        on.click={
+          sound.toggle()
+          if event.click_count > 0 { Window.focus("valley") }
+        }
+      >
+        if sound.is_on { "Mute" } else { "Listen" }
+      </button>
+    </div>
     if @has_gpu == false { <p class="notice">"This page needs WebGPU."</p> }
   </main>
 }

@@ -1,4 +1,5 @@
 // The words on the map: the year at the porch, what's coming, and the names of towns and rings.
+import icons { Icon }
 import shading { Vec2, vec2 }
 import ./history/calendar { year_of }
 import ./history/land { doorstep, place_of, point_of }
@@ -6,11 +7,15 @@ import ./news
 import ./picture/view { View }
 import ./rules/bulletin { Line }
 import ./rules/places { Place, ms_per_pace, porch }
+import ./rules/stakes { Kind }
 import ./rules/storm { Storm }
 import ./world { World }
 
 // `left` and `top` are percentages of the window.
 data Label { key text: Text, left: F64, top: F64 }
+
+// A stake's flag, whose pole stands at these percentages of the window.
+data Flag { kind: Kind, left: F64, top: F64 }
 
 // A ring's year, with its box in CSS pixels. The page gives it just this box, whatever the font, so
 // that overlaps can be found without measuring.
@@ -23,7 +28,14 @@ fn Tag.overlaps(self, other: Tag) -> Bool {
     and other.top < @top + @height
 }
 
-pub data Captions { year: Int, news: Text, coming: Text, towns: List<Label>, rings: List<Tag> }
+pub data Captions {
+  year: Int,
+  news: Text,
+  coming: Text?,
+  towns: List<Label>,
+  rings: List<Tag>,
+  flags: List<Flag>,
+}
 
 // `window_size` is in CSS pixels.
 pub fn Captions.new(world: World, view: View, window_size: Vec2) -> Captions {
@@ -34,6 +46,10 @@ pub fn Captions.new(world: World, view: View, window_size: Vec2) -> Captions {
     coming: countdown(world.storm),
     towns: town_labels(world, view),
     rings: ring_tags(world.storm, view, window_size),
+    flags: world.flags().map(stake => {
+      foot = label_at("", point_of(stake.place), view)
+      Flag { kind: stake.kind, left: foot.left, top: foot.top }
+    }),
   }
 }
 
@@ -56,8 +72,8 @@ fn dated(lines: [Line], porch_era: Int) -> List<Text> {
     + lines[undated..].map(line => "{year_of(line.era)}: {line.text}")
 }
 
-fn countdown(storm: Storm) -> Text {
-  strike = storm.awaited() else return "Touch anywhere to call down a bolt."
+fn countdown(storm: Storm) -> Text? {
+  strike = try storm.awaited()
   seconds = max((strike.arrival(porch) - storm.now).ceil_div(1000), 1)
   "Thunder brings {year_of(strike.era)} in {seconds.with_noun("second", "seconds")}."
 }
@@ -118,7 +134,8 @@ pub view Aim(place: Place, view: View) {
   <span class="aim" style.left="{label.left}%" style.top="{label.top}%"></span>
 }
 
-pub view Lettering(captions: Captions) {
+// `advice` is empty unless the next touch would set a stake.
+pub view Lettering(captions: Captions, advice: Str) {
   <div class="lettering">
     for k, label in captions.towns key k {
       <span class="town" style.--left="{label.left}cqw" style.--top="{label.top}cqh">
@@ -141,7 +158,17 @@ pub view Lettering(captions: Captions) {
       <h1>"Thunder Brings the Years"</h1>
       <p class="year">"{captions.year}"</p>
       <p class="news" role="status">{captions.news}</p>
-      <p class="coming">{captions.coming}</p>
+      if captions.coming is some(coming) {
+        <p class="coming">{coming}</p>
+      } else if advice.is_empty() {
+        <p class="coming">"Touch anywhere to call down a bolt."</p>
+      }
+      <p class="advice" role="status">{advice}</p>
     </header>
+    for k, flag in captions.flags key k {
+      <span class="flag for-{flag.kind.name}" style.left="{flag.left}%" style.top="{flag.top}%">
+        <Icon name={icons.flag_triangle_right}/>
+      </span>
+    }
   </div>
 }

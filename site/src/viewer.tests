@@ -56,6 +56,11 @@ pub fn touch(tab: BrowserTab, at: Vec2) {
   tab.pointer_up()
 }
 
+pub fn set_stake(tab: BrowserTab, button: Str, at: Vec2) {
+  tab.click(button)
+  touch(tab, at)
+}
+
 pub fn look(tab: BrowserTab, at: Vec2) -> TestColor {
   tab.color_at(css("canvas"), F64(at.x / 2), F64(at.y / 2))
 }

@@ -98,7 +98,7 @@ function installRecorder() {
   window.recorder = { start, recordUntil, setState, peaks, state: () => state };
   window.viewer = {
     pressSpace: () => send(new KeyboardEvent("keydown", { key: " ", bubbles: true })),
-    pressButton: () => document.querySelector("button").click(),
+    pressButton: () => document.querySelector("button.sound").click(),
     touchHill: () => ["pointerdown", "pointerup"].forEach((type) => point(type, hill)),
 
     // The finger isn't lifted, so this calls a bolt and doesn't wake the sound.
