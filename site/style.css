@@ -58,26 +58,41 @@ button[aria-pressed="true"] { color: var(--night); background: var(--paper); }
   inset: 0;
   overflow: hidden;
   container-type: size;
+  display: grid;
+  grid-template: minmax(0, 1fr) auto / 100%;
   pointer-events: none;
   user-select: none;
   outline: 3px double rgb(243 234 210 / 0.35);
   outline-offset: -12px;
 }
 
+/* This box ends where the caption begins. */
+.names { --caption-right: 19.4rem; position: relative; }
+
 .town, .ring { position: absolute; white-space: nowrap; }
 
-/* A name is centered on its point, but slides along as far as it must to stay in the window. */
+/* A name is centered on its point, but slides along as far as it must to stay in the window. It
+   also stays above the caption, whose words it would muddle, unless it's well to the right of it. */
 .town {
+  --floor: clamp(100%, (var(--left) - 4.5em - var(--caption-right)) * 9999, 100cqh);
   left: 0;
-  top: 0;
-  translate:
-    clamp(0px, var(--left) - 50%, 100cqw - 100%)
-    clamp(0px, var(--top) - 50%, 100cqh - 100%);
+  top: clamp(0.75em, var(--top), var(--floor) - 0.75em);
+  translate: clamp(0px, var(--left) - 50%, 100cqw - 100%) -50%;
   padding: 0 0.5em;
   font-size: clamp(0.7rem, 1.9vmin, 1.1rem);
   font-style: italic;
   letter-spacing: 0.08em;
-  background: rgb(11 19 34 / 0.62);
+  background: rgb(11 19 34 / 0.22);
+}
+
+.town.yours { color: var(--gold); }
+
+/* A dark rim keeps each letter legible over snow or a flash, so little is needed behind it. */
+.town, header {
+  text-shadow:
+    1px 1px 1px var(--night), -1px 1px 1px var(--night),
+    1px -1px 1px var(--night), -1px -1px 1px var(--night),
+    0 0 3px var(--night);
 }
 
 /* captions.stet gives each ring's year its size. */
@@ -96,6 +111,7 @@ button[aria-pressed="true"] { color: var(--night); background: var(--paper); }
   filter: drop-shadow(0 0 1px var(--night)) drop-shadow(0 0 1px var(--night));
 }
 
+.flag svg { width: clamp(13px, 2.7vmin, 24px); height: auto; }
 .flag path { fill: var(--leaf); }
 .flag.for-town path { fill: var(--gold); }
 
@@ -112,14 +128,12 @@ button[aria-pressed="true"] { color: var(--night); background: var(--paper); }
 }
 
 header {
-  position: absolute;
-  left: 1.4rem;
-  bottom: 1.4rem;
+  position: relative;
+  margin: 0 0 1.4rem 1.4rem;
   box-sizing: border-box;
   width: 18rem;
   padding: 0.65rem 0.9rem;
-  background: rgb(11 19 34 / 0.78);
-  backdrop-filter: blur(5px);
+  background: rgb(11 19 34 / 0.38);
   border: 1px solid rgb(243 234 210 / 0.45);
 }
 
@@ -132,10 +146,18 @@ header .advice { font-size: 0.88rem; color: var(--gold); }
 
 /* On a small screen the title shrinks to a strip along the bottom, clear of the porch. */
 @media (max-width: 700px), (max-height: 520px) {
-  header { left: 0; bottom: 0; width: 100%; padding: 0.35rem 0.8rem; border-width: 1px 0 0; }
+  .names { --caption-right: 100cqw; }
+  header { margin: 0; width: 100%; padding: 0.35rem 0.8rem; border-width: 1px 0 0; }
   h1 { display: none; }
   .lettering { outline: none; }
   .year { float: left; margin-right: 0.7rem; font-size: 1.9rem; }
   .news, header .coming, header .advice { margin: 0; font-size: 0.75rem; }
   .buttons { top: 0.6rem; right: 0.6rem; }
+}
+
+/* A phone on its side has no room below the porch for long news, so the strip stops short of
+   the house. */
+@media (max-height: 520px) and (orientation: landscape) {
+  .names { --caption-right: 60cqw; }
+  header { width: 60%; border-right-width: 1px; }
 }

@@ -11,8 +11,11 @@ import ./rules/stakes { Kind }
 import ./rules/storm { Storm }
 import ./world { World }
 
+// For this long after a bolt, the names are those of its flash.
+const flash_names_ms = 1000
+
 // `left` and `top` are percentages of the window.
-data Label { key text: Text, left: F64, top: F64 }
+data Label { key text: Text, left: F64, top: F64, is_yours: Bool = false }
 
 // A stake's flag, whose pole stands at these percentages of the window.
 data Flag { kind: Kind, left: F64, top: F64 }
@@ -83,12 +86,24 @@ fn label_at(text: Str, at: Vec2, view: View) -> Label {
   Label { text, left: percent.x, top: percent.y }
 }
 
-// A town is named while it's lived in, by the year at its own middle, if that's in the window.
+// The era whose towns are named at a place.
+fn named_era(storm: Storm, place: Place) -> Int {
+  if storm.strikes.last() is some(strike) and storm.now - strike.time < flash_names_ms {
+    return strike.era
+  }
+
+  storm.era_at(place)
+}
+
+// A town is named while it's lived in, by the era at its own middle, if that's in the window.
 fn town_labels(world: World, view: View) -> List<Label> {
   world.valley.towns
-    .filter(town => town.is_lived_in(F32(year_of(world.storm.era_at(place_of(town.at))))))
+    .filter(town => town.is_lived_in(F32(year_of(named_era(world.storm, place_of(town.at))))))
     .filter(town => view.shows(town.at))
-    .map(town => label_at(town.name, town.at + view.turn(vec2(0, 34)), view))
+    .map(town => Label {
+      ..label_at(town.name, town.at + view.turn(vec2(0, 34)), view),
+      is_yours: town.is_yours,
+    })
 }
 
 // Each ring carries its year toward the porch, for as long as it's more than an echo.
@@ -137,11 +152,18 @@ pub view Aim(place: Place, view: View) {
 // `advice` is empty unless the next touch would set a stake.
 pub view Lettering(captions: Captions, advice: Str) {
   <div class="lettering">
-    for k, label in captions.towns key k {
-      <span class="town" style.--left="{label.left}cqw" style.--top="{label.top}cqh">
-        {label.text}
-      </span>
-    }
+    <div class="names">
+      for k, label in captions.towns key k {
+        <span
+          class="town"
+          class.yours={label.is_yours}
+          style.--left="{label.left}cqw"
+          style.--top="{label.top}cqh"
+        >
+          {label.text}
+        </span>
+      }
+    </div>
     for tag in captions.rings {
       <span
         class="ring"

@@ -2,7 +2,7 @@ import random { Rng }
 import test_tabs { BoundingBox, BrowserTab, css, wait }
 import ./history/land { hilltop }
 import ./history/valley { Valley }
-import ./viewer { open_seed, touch }
+import ./viewer { open_seed, pixel_of, set_stake, touch }
 
 fn year_and_news(tab: BrowserTab) -> List<Text> { tab.texts(css(".year, .news")) }
 
@@ -66,6 +66,31 @@ test "a town's news is told though its year went by in a ring's wake" with test_
   expect year_and_news(tab) == ["1850", "Someone has added a tower. 1800: Hartham is founded."]
 }
 
+fn names_after(edit world: World, ms: Size) -> List<Text> {
+  _ = world.step(ms)
+  town_labels(world, View(960, 600)).map(label => label.text)
+}
+
+// Each bolt is over a second from any town, and its thunder has crossed them all before the next.
+test "for its first second, a flash names the towns of its own year" {
+  set_time_limit(120s)
+  var world = World(5), present = names_after(edit world, 0), gained = 0, lost = 0
+  for era in 1..=20 {
+    world.call_bolt(Place { x: 800, y: 0 })
+    flashed = names_after(edit world, 0)
+    living = world.valley.towns.filter(town => town.is_lived_in(F32(year_of(era))))
+    expect flashed == living.map(town => town.name)
+    expect names_after(edit world, 999) == flashed
+    expect names_after(edit world, 1) == present
+    expect names_after(edit world, 14_000) == flashed
+    gained += flashed.count(name => not present.has(name))
+    lost += present.count(name => not flashed.has(name))
+    present = flashed
+  }
+
+  expect gained > 0 and lost > 0
+}
+
 test "a line that follows a dated one has its year too" {
   lines = [(2, "Home."), (2, "Town."), (1, "Late."), (2, "Town."), (2, "Winter.")]
   expect dated(lines.map(((era, text)) => Line { text, era, subject: porch }), 2)
@@ -120,6 +145,49 @@ test "on a phone, a name at the edge is whole" with test_tabs {
   wait(1s)
   expect tab.texts(css(".town")).has("Hazelcote")
   expect_names_inside(tab, 390, 800)
+}
+
+// The box in which the house and the pear tree are drawn, when they're at their largest.
+fn home_box(tab: BrowserTab, view: View) -> BoundingBox {
+  (top_left, size) = if view.is_tall {
+    (vec2(-170, -215), vec2(350, 240))
+  } else {
+    (vec2(-225, -215), vec2(405, 255))
+  }
+
+  (left, top) = pixel_of(tab, doorstep + view.turn(top_left))
+  BoundingBox { x: left, y: top, width: F64(size.x / view.pixel), height: F64(size.y / view.pixel) }
+}
+
+test "on a phone, the buttons are clear of the house, and nothing is under the caption"
+    with test_tabs {
+  set_time_limit(20m)
+  tab = open_seed(1)
+  wait(200ms)
+  set_stake(tab, "Town", vec2(1450, 600))
+  set_stake(tab, "Town", vec2(530, 850))
+  touch(tab, vec2(1000, 700))
+  wait(5s)
+  touch(tab, hilltop)
+  tab.click("Oak")
+  for (width, height) in [(320, 480), (320, 568), (390, 800), (480, 320), (568, 320), (960, 600)] {
+    tab.resize(width, height)
+    wait(200ms)
+    (buttons, caption) = (boxes_of(tab, "button"), tab.bounding_box(css("header")))
+    expect buttons.size == 3 and tab.count(css(".town.yours")) == 2
+    for k, button in buttons {
+      expect button.x >= 0 and button.x + button.width <= F64(width) and button.y >= 0
+      expect not button.overlaps(caption)
+        and not button.overlaps(home_box(tab, View(width, height)))
+      expect not buttons[..k].any(other => other.overlaps(button))
+    }
+
+    if width > height {
+      expect not caption.overlaps(home_box(tab, View(width, height)))
+    }
+
+    expect not boxes_of(tab, ".town").any(name => name.overlaps(caption))
+  }
 }
 
 // Gives the window any shape, from a small phone's to a desk's.

@@ -39,7 +39,7 @@ fn GreatOak.height(self, year: F32) -> F32 {
 
 pub fn GreatOak.quad(self, setting: Setting) -> Quad {
   height = @height(setting.year)
-  standing_quad(setting.foot, height * 0.7, height * 1.1)
+  standing_quad(setting.foot, height * 0.7, height * 1.15)
 }
 
 pub fn GreatOak.color_at(self, setting: Setting, point: Vec2) -> Rgba {
@@ -59,7 +59,7 @@ pub fn GreatOak.color_at(self, setting: Setting, point: Vec2) -> Rgba {
   leafy = noise(at * 30 + quirk * 50)
   var crown: F32 = 1
   for k in 0..clumps { crown = min(crown, from_clump(at, k, quirk).length()) }
-  brush.fill(crown - 0.14 - leafy * 0.03 - min(3 / height, 0.05), chalk)
+  brush.outline(crown - 0.14 - leafy * 0.03 - min(4 / height, 0.08), chalk)
   for k in 0..clumps {
     paint_clump(edit brush, from_clump(at, k, quirk), leafy, setting.cold)
   }
