@@ -61,6 +61,42 @@ pub fn World.call_bolt(edit self, place: Place) {
 
 // Sets a stake for the next bolt to answer, or returns why it can't be set.
 pub fn World.set_stake(edit self, stake: Stake) -> Refusal? {
+  spec place = stake.place
+  spec latest = F32(year_of(old @valley.era))
+  spec living = (old @valley).towns.filter(town => town.is_lived_in(latest))
+  spec standing = (old @valley).oaks.standing()
+  spec waiting = old @stakes
+  claim result
+    == if paces_between(place, porch) < 200 {
+      some(Refusal.garden)
+    } else if paces_between(place, hill) < 100 {
+      some(Refusal.hilltop)
+    } else if @valley.river.covers(point_of(place), F32(year_of(@storm.era_at(place)))) {
+      some(Refusal.water)
+    } else if (any other in waiting { paces_between(place, other.place) < 40 })
+        or (any oak in standing { paces_between(place, oak.place) < 40 }) {
+          some(Refusal.taken)
+        } else if stake.kind == :oak {
+          if standing.size + waiting.count(other => other.kind == :oak) >= 12 {
+            some(Refusal.enough_oaks)
+          } else {
+            none
+          }
+        } else if (any other in waiting {
+          other.kind == :town and paces_between(place, other.place) < 150
+        }) or (any town in living { paces_between(place, place_of(town.at)) < 150 }) {
+          some(Refusal.near_town)
+        } else if living.count(town => town.is_yours) + waiting.count(other => other.kind == :town)
+            >= 3 {
+              some(Refusal.enough_towns)
+            } else {
+              none
+            }
+
+  // A stake touches neither the storm nor the land, and no other stake is lost.
+  claim identical(self, World { ..old self, stakes: @stakes })
+  claim if result is none { is_permutation(@stakes, waiting + [stake]) } else { @stakes == waiting }
+
   year_there = F32(year_of(@storm.era_at(stake.place)))
   is_in_water = @valley.river.covers(point_of(stake.place), year_there)
   if refusal_of(stake, is_in_water, @neighbors()) is some(refusal) { return refusal }
@@ -83,6 +119,13 @@ fn World.neighbors(self) -> Neighbors {
 
 // A stake keeps its flag until thunder has brought its answer to its spot.
 pub fn World.flags(self) -> List<Stake> {
+  claim every stake: Stake {
+    result.has(stake)
+      == (@stakes.has(stake) or any answer in @valley.answers {
+        answer.stake == stake and @storm.era_at(stake.place) < answer.era
+      })
+  }
+
   on_the_way = @valley.answers.filter(answer => @storm.era_at(answer.stake.place) < answer.era)
   on_the_way.map(answer => answer.stake) + @stakes
 }
@@ -139,6 +182,15 @@ pub fn World.step(edit self, ms: Size) -> List<Rumble> {
   // What a flash has shown stays just as it was shown, until all the land has left that era.
   claim every era in @storm.settled_era..=before.newest_era() {
     @valley.agrees(old @valley, F32(year_of(era)))
+  }
+
+  // Each bolt answers just the stakes that awaited it, and between bolts nothing touches the land.
+  // An answer is kept until all the land has left its era.
+  claim if is_due and is_charged {
+    kept = (old @valley.answers).filter(answer => answer.era >= @storm.settled_era)
+    @stakes.is_empty() and @valley.has_answered(old @stakes, @valley.era, kept)
+  } else {
+    @stakes == old @stakes and identical(@valley, old @valley)
   }
 
   // Each bolt posts its era's news of the valley. A line waits until it comes, is told once, and

@@ -63,12 +63,22 @@ pub fn Oaks.age(edit self, river: River, era: Int) {
     if past <= F32(year_of(era - 1)) { @agrees(old self, past) }
   }
 
+  // Only water and 800 years fell one, and neither spares it.
+  claim @all.size == (old @all).size
+  claim every k, oak in old @all {
+    @all[k].place == oak.place
+      and @all[k].era == oak.era
+      and @all[k].life.goes_on()
+        == (oak.life.goes_on()
+          and year_of(era) - year_of(oak.era) < 800
+          and not river.covers(oak.at(), F32(year_of(era))))
+  }
+
+  (start, end) = (F32(year_of(era - 1)), F32(year_of(era)))
   for edit oak in @all {
     if not oak.life.goes_on() { continue }
-    oak.is_drowned = river.covers(oak.at(), F32(year_of(era)))
-    if oak.is_drowned or era >= oak.era + eras_of_life {
-      oak.life.falls = F32(year_of(era - 1)) + 8
-    }
+    oak.is_drowned = river.covers(oak.at(), end)
+    if oak.is_drowned or era >= oak.era + eras_of_life { oak.life.falls = start + 8 }
   }
 }
 

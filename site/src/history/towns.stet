@@ -54,6 +54,15 @@ pub fn remoteness(towns: [Town], at: Vec2, year: F32) -> F32 {
 
 // Settlers are likelier to come to an empty valley, and always do when no town is young.
 pub fn settle(edit towns: List<Town>, edit rng: Rng, lattice: Lattice, year: F32) {
+  claim towns.size >= (old towns).size and identical(towns[..(old towns).size], (old towns)[..])
+
+  // A new town never takes the name of one that's still lived in.
+  claim every town in towns[(old towns).size..] {
+    every other in old towns {
+      if other.is_lived_in(year) { town.name != other.name }
+    }
+  }
+
   is_needed = not towns.any(town => town.progress(year) < 0.3)
   room = max(4 - towns.count(town => town.is_lived_in(year)), 0)
   if not (is_needed or rng.chance(F64(room) * 0.2)) { return }

@@ -81,11 +81,13 @@ pub fn Valley.grow(edit self, stakes: [Stake] = []) {
     if past <= F32(year_of(old @era)) { @agrees(old self, past) }
   }
 
+  claim @has_answered(stakes, @era, old @answers)
+
   year = F32(year_of(@era))
   age = age_in(@seed, year_of(@era))
   @river.flow(@land, year)
   @oaks.age(@river, @era + 1)
-  for stake in stakes { @answer(stake) }
+  @answer(stakes)
   if @era >= -eras_of_people { settle(edit @towns, edit @rng, @lattice, year) }
   var uses = @reserved_land()
   @lanes.wear(edit uses, @lattice, @towns, year)
@@ -98,17 +100,54 @@ pub fn Valley.grow(edit self, stakes: [Stake] = []) {
 }
 
 // The river has already run to the end of the era that's being written.
-fn Valley.answer(edit self, stake: Stake) {
-  (at, year, era) = (point_of(stake.place), F32(year_of(@era)), @era + 1)
-  is_lost = @river.covers(at, F32(year_of(era)))
-  @answers.push(Answer { stake, era, is_lost })
-  if is_lost { return }
-  match stake.kind {
-    :oak => {
-      @oaks.plant(stake.place, era)
-      @houses.clear_ruins(at, oaks.clearing + land_use.slack, year)
+fn Valley.answer(edit self, stakes: [Stake]) {
+  claim identical(self, Valley {
+    ..old self,
+    oaks: @oaks,
+    towns: @towns,
+    houses: @houses,
+    answers: @answers,
+    rng: @rng,
+  })
+
+  claim every past: F32 {
+    if past <= F32(year_of(@era)) {
+      @oaks.agrees(old @oaks, past) and @houses.agrees(old @houses, past)
     }
-    :town => found(edit @towns, edit @rng, at, year, is_yours: true)
+  }
+
+  claim @has_answered(stakes, @era + 1, old @answers)
+
+  (year, era) = (F32(year_of(@era)), @era + 1)
+  for k, stake in stakes {
+    invariant identical(self, Valley {
+      ..old self,
+      oaks: @oaks,
+      towns: @towns,
+      houses: @houses,
+      answers: @answers,
+      rng: @rng,
+    })
+
+    invariant every past: F32 {
+      if past <= year {
+        @oaks.agrees(old @oaks, past) and @houses.agrees(old @houses, past)
+      }
+    }
+
+    invariant @has_answered(stakes[..k], era, old @answers)
+
+    at = point_of(stake.place)
+    is_lost = @river.covers(at, F32(year_of(era)))
+    @answers.push(Answer { stake, era, is_lost })
+    if is_lost { continue }
+    match stake.kind {
+      :oak => {
+        @oaks.plant(stake.place, era)
+        @houses.clear_ruins(at, oaks.clearing + land_use.slack, year)
+      }
+      :town => found(edit @towns, edit @rng, at, year, is_yours: true)
+    }
   }
 }
 
@@ -144,6 +183,34 @@ pub fn Valley.forget_before(edit self, era: Int) {
   @houses.forget_before(year)
   @fields.forget_before(year)
   @homestead.forget_before(year)
+}
+
+// Whether the answers are the `earlier` ones, and then one in this era for each stake. Unless a
+// stake is under water, what it asked for is there.
+pub spec fn Valley.has_answered(self, stakes: [Stake], era: Int, earlier: [Answer]) -> Bool {
+  @answers.size == earlier.size + stakes.size
+    and @answers[..earlier.size] == earlier
+    and every k, stake in stakes {
+      answer = @answers[earlier.size + k]
+      answer.stake == stake
+        and answer.era == era
+        and answer.is_lost == @river.covers(point_of(stake.place), F32(year_of(era)))
+        and (answer.is_lost or @has_grown(stake, era))
+    }
+}
+
+// Whether there's an oak or a town on a stake's spot, which is first seen in this era.
+spec fn Valley.has_grown(self, stake: Stake, era: Int) -> Bool {
+  match stake.kind {
+    :oak => any oak in @oaks.all {
+      oak.place == stake.place and oak.era == era and oak.life.goes_on()
+    }
+    :town => any town in @towns {
+      town.is_yours
+        and identical(town.at, point_of(stake.place))
+        and identical(town.founded, F32(year_of(era - 1)) + 10)
+    }
+  }
 }
 
 // Whether two histories have just the same things to be seen in this year, alike in every detail.

@@ -42,6 +42,17 @@ pub fn Bulletin.shown(self) -> List<Line> {
 
 // Of lines that read alike this keeps the last, so that an old one can't get a new one skipped.
 fn without_repeats(lines: [Line]) -> List<Line> {
+  claim every later in 0..result.size {
+    every k in 0..later { not result[k].reads_like(result[later]) }
+  }
+
+  claim every line in lines {
+    any other in result { other.reads_like(line) }
+  }
+
+  claim every line in result { lines.has(line) }
+  claim result.last() == lines.last()
+
   var kept = List<Line>()
   for line in lines {
     kept.retain(other => not other.reads_like(line))
