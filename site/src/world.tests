@@ -1,6 +1,6 @@
 import random
 import ./looks { expect_same_look }
-import ./planter { oak_at, town_at }
+import ./planter { drawn_place, oak_at, town_at }
 
 test "left alone, the storm strikes its hill" {
   var world = World(1)
@@ -149,4 +149,50 @@ test "the same stakes give the same history, in any order, however the bolts fal
     expect_same_look(slow.valley, quick.valley, era)
     expect quick.valley.river == unstaked.river
   }
+}
+
+fn expect_within_limits(valley: Valley) {
+  standing = valley.oaks.standing()
+  living = valley.towns.filter(town => town.is_lived_in(F32(year_of(valley.era))))
+  expect standing.size <= 12 and living.count(town => town.is_yours) <= 3
+  expect Set.of(living.map(town => town.name)).size == living.size
+  for k, oak in standing {
+    expect standing[..k].all(other => (other.at() - oak.at()).length() >= 40)
+  }
+}
+
+// `plain` is given the same stakes, and forgets nothing. `unstaked` is given none.
+test "staking all that's allowed changes no year that was shown, no river, and no flag too soon" {
+  set_time_limit(10m)
+  seed = u32(each(0..3))
+  var world = World(seed), plain = Valley(seed), unstaked = Valley(seed), rng = random.new(seed)
+  var flashes: List<Valley> = [world.valley]
+  var set = List<(Stake, Int)>()
+  for era in 1..=45 {
+    for _ in 0..8 {
+      stake = Stake {
+        kind: if rng.chance(0.7) { :oak } else { :town },
+        place: drawn_place(edit rng),
+      }
+
+      if world.set_stake(stake) is none { set.push((stake, era)) }
+    }
+
+    plain.grow(stakes: world.stakes)
+    unstaked.grow()
+    strike_now(edit world, drawn_place(edit rng))
+    flashes.push(world.valley)
+    expect_same_look(world.valley, plain, era)
+    expect plain.river == unstaked.river
+    expect_within_limits(world.valley)
+
+    _ = world.step(rng.below(2000))
+    oldest = world.storm.settled_era
+    expect_same_look(world.valley, flashes[oldest], oldest)
+    unanswered = set.filter(((stake, its_era)) => world.storm.era_at(stake.place) < its_era)
+    expect world.flags().size == unanswered.size
+    expect unanswered.all(((stake, _)) => world.flags().has(stake))
+  }
+
+  expect plain.answers.size == set.size and set.size > 40
 }
