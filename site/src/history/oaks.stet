@@ -28,6 +28,8 @@ pub fn Oak.at(self) -> Vec2 { point_of(@place) }
 
 // How well its acorns do at a spot, from 0 to 1.
 fn Oak.seeding(self, at: Vec2, year: F32) -> F32 {
+  // This is asked of every oak at every site in the woods, and the cheap tests turn most away.
+  if year - @life.falls >= grove_years or (at.x - F32(@place.x)).abs() >= grove_radius { return 0 }
   reach = grove_radius * (0.4 + 0.6 * saturate((year - @life.born) / 300))
   smoothstep(reach, reach * 0.7, (at - @at()).length())
     * smoothstep(grove_years, grove_years / 2, year - @life.falls)

@@ -69,9 +69,11 @@ pub fn River.flow(edit self, land: Land, year: F32) {
 
 // Whether the river or a pond lies on a spot, in a year that ends an era.
 pub fn River.covers(self, at: Vec2, year: F32) -> Bool {
-  is_in_river = @reaches.any(reach => {
-    reach.year + step_years == year
-      and segment(at, reach.from + reach.from_drift, reach.to + reach.to_drift) < half_width
+  // The reaches are in the order of their years, and under many rings there are tens of thousands.
+  so_far = @reaches[..@reaches.partition_point(reach => reach.year < year)]
+  last_step = so_far[so_far.partition_point(reach => reach.year + step_years < year)..]
+  is_in_river = last_step.any(reach => {
+    segment(at, reach.from + reach.from_drift, reach.to + reach.to_drift) < half_width
   })
 
   is_in_river or @old_beds.any(bed => {
