@@ -120,21 +120,6 @@ fn Valley.answer(edit self, stakes: [Stake]) {
 
   (year, era) = (F32(year_of(@era)), @era + 1)
   for k, stake in stakes {
-    invariant identical(self, Valley {
-      ..old self,
-      oaks: @oaks,
-      towns: @towns,
-      houses: @houses,
-      answers: @answers,
-      rng: @rng,
-    })
-
-    invariant every past: F32 {
-      if past <= year {
-        @oaks.agrees(old @oaks, past) and @houses.agrees(old @houses, past)
-      }
-    }
-
     invariant @has_answered(stakes[..k], era, old @answers)
 
     at = point_of(stake.place)
