@@ -229,6 +229,10 @@ fn World.strike_if_due(edit self) {
     keeps_order(@storm.settled_era, era, old @valley.era)
   }
 
+  claim @bulletin.waiting
+    == old @bulletin.waiting
+      + (if @valley.era == old @valley.era { [] } else { news.of_valley(@valley, @valley.era) })
+
   if @called.is_empty() and @storm.now >= @next_bolt { @called.push(hill) }
   if @called.first() is some(place) and @storm.strike(place) {
     _ = @called.remove(0)

@@ -52,6 +52,11 @@ fn without_repeats(lines: [Line]) -> List<Line> {
 
   claim every line in result { lines.has(line) }
   claim result.last() == lines.last()
+  spec are_distinct = every later in 0..lines.size {
+    every k in 0..later { not lines[k].reads_like(lines[later]) }
+  }
+
+  claim if are_distinct { result == lines }
 
   var kept = List<Line>()
   for line in lines {
