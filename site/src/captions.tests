@@ -218,13 +218,23 @@ test "in any window, just the towns whose middles are in it are named, and in fu
   }
 }
 
+// In a small window a button may lie on the spot, and then this touches just below it.
+fn touch_clear_of_buttons(tab: BrowserTab, at: Vec2) {
+  (x, y) = pixel_of(tab, at)
+  buttons = tab.bounding_box(css(".buttons"))
+  is_covered = buttons.overlaps(BoundingBox { x: x - 1, y: y - 1, width: 2, height: 2 })
+  tab.point_at(css("canvas"), x, if is_covered { buttons.y + buttons.height + 2 } else { y })
+  tab.pointer_down()
+  tab.pointer_up()
+}
+
 test "in any window and storm, no years overlap, and the awaited ring has its own" with test_tabs {
   set_time_limit(20m)
   tab = open_seed(1)
   var rng = random.new(1)
   for _ in 0..80 {
     // These are in sight in every window.
-    touch(tab, vec2(F32(250 + rng.below(300)), F32(250 + rng.below(300))))
+    touch_clear_of_buttons(tab, vec2(F32(250 + rng.below(300)), F32(250 + rng.below(300))))
     _ = reshape(tab, edit rng)
     wait(200ms)
     expect_years_apart(tab)
