@@ -6,7 +6,7 @@ import ./history/valley { Valley }
 import ./news
 import ./rules/bulletin { Bulletin }
 import ./rules/places { Place, hill, paces_between, porch }
-import ./rules/stakes { Neighbors, Refusal, Stake, refusal_of }
+import ./rules/stakes { Neighbors, Refusal, Stake, refusal_of, west_to_east }
 import ./rules/storm { Storm, ages_by_thunder, crosses, recharge_ms }
 
 const first_bolt_ms = 3000
@@ -20,7 +20,7 @@ const most_called = 6
 // This many bolts can fall while thunder crosses the valley. Only the proofs use it.
 const most_rings = 48
 
-// `stakes` are those that await a flash.
+// `stakes` are those that await a flash, in the order that they were set.
 pub type World {
   pub readonly storm: Storm = Storm(),
   pub readonly valley: Valley,
@@ -95,15 +95,12 @@ pub fn World.set_stake(edit self, stake: Stake) -> Refusal? {
 
   // A stake touches neither the storm nor the land, and no other stake is lost.
   claim identical(self, World { ..old self, stakes: @stakes })
-  claim if result is none { is_permutation(@stakes, waiting + [stake]) } else { @stakes == waiting }
+  claim @stakes == if result is none { waiting + [stake] } else { waiting }
 
   year_there = F32(year_of(@storm.era_at(stake.place)))
   is_in_water = @valley.river.covers(point_of(stake.place), year_there)
   if refusal_of(stake, is_in_water, @neighbors()) is some(refusal) { return refusal }
   @stakes.push(stake)
-
-  // The order in which they were set mustn't change what comes of them.
-  @stakes.sort_by(other => (other.place.x, other.place.y))
   none
 }
 
@@ -188,7 +185,7 @@ pub fn World.step(edit self, ms: Size) -> List<Rumble> {
   // An answer is kept until all the land has left its era.
   claim if is_due and is_charged {
     kept = (old @valley.answers).filter(answer => answer.era >= @storm.settled_era)
-    @stakes.is_empty() and @valley.has_answered(old @stakes, @valley.era, kept)
+    @stakes.is_empty() and @valley.has_answered(west_to_east(old @stakes), @valley.era, kept)
   } else {
     @stakes == old @stakes and identical(@valley, old @valley)
   }
@@ -238,7 +235,7 @@ fn World.strike_if_due(edit self) {
     _ = @called.remove(0)
     @next_bolt = @storm.now + patience_ms
     @valley.forget_before(@storm.settled_era)
-    @valley.grow(stakes: @stakes)
+    @valley.grow(stakes: west_to_east(@stakes))
     @stakes.clear()
     @bulletin.post(news.of_valley(@valley, @valley.era))
   }

@@ -178,7 +178,7 @@ test "staking all that's allowed changes no year that was shown, no river, and n
       if world.set_stake(stake) is none { set.push((stake, era)) }
     }
 
-    plain.grow(stakes: world.stakes)
+    plain.grow(stakes: world.stakes.sorted_by(stake => (stake.place.x, stake.place.y)))
     unstaked.grow()
     strike_now(edit world, drawn_place(edit rng))
     flashes.push(world.valley)

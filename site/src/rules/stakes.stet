@@ -49,3 +49,11 @@ pub fn refusal_of(stake: Stake, is_in_water: Bool, near: Neighbors) -> Refusal? 
 
   none
 }
+
+// A bolt answers its stakes in this order, so that the order in which they were set can't change
+// what comes of them.
+pub fn west_to_east(stakes: [Stake]) -> List<Stake> {
+  claim is_permutation(result, stakes)
+
+  stakes.sorted_by(stake => (stake.place.x, stake.place.y))
+}
