@@ -5,8 +5,8 @@ import ./history/land { place_of, point_of }
 import ./history/valley { Valley }
 import ./news
 import ./rules/bulletin { Bulletin }
-import ./rules/places { Place, hill, paces_between, porch }
-import ./rules/stakes { Neighbors, Refusal, Stake, refusal_of, west_to_east }
+import ./rules/places { Place, Spot, hill, paces_between, porch }
+import ./rules/stakes { Neighbors, Refusal, Stake, refusal_of, touched, west_to_east }
 import ./rules/storm { Storm, ages_by_thunder, crosses, recharge_ms }
 
 const first_bolt_ms = 3000
@@ -112,6 +112,14 @@ fn World.neighbors(self) -> Neighbors {
     towns: living.map(town => place_of(town.at)),
     own_towns: living.count(town => town.is_yours),
   }
+}
+
+// Returns false if there's no stake to pull up there. One whose bolt has fallen can't be, even
+// while its flag stands, since a flash has shown what came of it.
+pub fn World.pull_up(edit self, spot: Spot) -> Bool {
+  k = touched(@stakes, spot) else return false
+  _ = @stakes.remove(k)
+  true
 }
 
 // A stake keeps its flag until thunder has brought its answer to its spot.

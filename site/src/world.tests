@@ -1,6 +1,7 @@
 import random
 import ./looks { expect_same_look }
 import ./planter { drawn_place, oak_at, town_at }
+import ./rules/stakes { Kind }
 
 test "left alone, the storm strikes its hill" {
   var world = World(1)
@@ -195,4 +196,68 @@ test "staking all that's allowed changes no year that was shown, no river, and n
   }
 
   expect plain.answers.size == set.size and set.size > 40
+}
+
+test "a stake that's pulled up frees its ground and its place in the limit" {
+  var world = World(1)
+  for k in 0..12 { expect world.set_stake(oak_at(600 + k * 40, 20)) is none }
+  expect world.set_stake(oak_at(640, 20)) == :taken
+  expect world.set_stake(oak_at(20, 980)) == :enough_oaks
+  expect world.pull_up(Spot { x: 640, y: 20 }) and not world.pull_up(Spot { x: 640, y: 20 })
+  expect world.flags().size == 11 and not world.flags().has(oak_at(640, 20))
+  expect world.set_stake(oak_at(640, 20)) is none
+  expect world.set_stake(oak_at(20, 980)) == :enough_oaks
+}
+
+test "a stake can be pulled up until its bolt falls, and not after, though its flag stands" {
+  var world = World(1)
+  expect world.set_stake(oak_at(600, 150)) is none
+  _ = world.step(2999)
+  var in_time = copy world
+  expect in_time.pull_up(Spot { x: 600, y: 150 })
+  _ = world.step(1)
+  expect not world.pull_up(Spot { x: 600, y: 150 }) and world.flags() == [oak_at(600, 150)]
+
+  // Nor does that flag shield a stake that's further off.
+  expect world.set_stake(oak_at(660, 150)) is none
+  expect world.pull_up(Spot { x: 625, y: 150 }) and world.flags() == [oak_at(600, 150)]
+}
+
+test "a bolt that was already called still falls, and passes over a stake that's pulled up" {
+  var world = World(1)
+  for _ in 0..2 { world.call_bolt(hill) }
+  run_until(edit world, 200)
+  expect world.set_stake(oak_at(600, 150)) is none and world.pull_up(Spot { x: 600, y: 150 })
+  run_until(edit world, 1000)
+  expect world.storm.strikes.map(strike => strike.time) == [100, 500] and world.valley.answers == []
+}
+
+// `careful` is only given the stakes that are left when each bolt falls.
+test "whatever is set and pulled up, the world is as if only the rest had been set" {
+  set_time_limit(10m)
+  seed = u32(each(0..3))
+  var world = World(seed), careful = World(seed), rng = random.new(seed), pulled = 0
+  for _ in 0..20 {
+    var left = List<Stake>()
+    for _ in 0..8 {
+      kind: Kind = if rng.chance(0.6) { :oak } else { :town }
+      stake = Stake { kind, place: drawn_place(edit rng) }
+      if world.set_stake(stake) is none { left.push(stake) }
+      if left.is_empty() or rng.chance(0.6) { continue }
+      slip = left.remove(rng.below(left.size))
+      expect world.pull_up(Spot { x: slip.place.x + rng.below(39) - 19, y: slip.place.y })
+      pulled += 1
+    }
+
+    for stake in left { expect careful.set_stake(stake) is none }
+    (bolt, ms) = (drawn_place(edit rng), rng.below(2000))
+    strike_now(edit world, bolt)
+    strike_now(edit careful, bolt)
+    expect world.step(ms) == careful.step(ms)
+    expect world.valley.answers == careful.valley.answers and world.flags() == careful.flags()
+    expect world.storm == careful.storm and world.bulletin == careful.bulletin
+    expect_same_look(world.valley, careful.valley, world.valley.era)
+  }
+
+  expect pulled > 20 and world.valley.answers.size > 5
 }

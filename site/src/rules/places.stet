@@ -26,6 +26,15 @@ pub fn paces_between(a: Place, b: Place) -> Int {
   (along * along + across * across).isqrt()
 }
 
+// Where a touch lands. In some windows that can be beyond the valley's edge.
+pub data Spot { x: Int, y: Int }
+
+// The straight distance, rounded down.
+pub fn Spot.paces_to(self, place: Place) -> Int {
+  (along, across) = (@x - place.x, @y - place.y)
+  (along * along + across * across).isqrt()
+}
+
 pub fn travel_ms(from: Place, to: Place) -> Int {
   claim 0 <= result <= crossing_ms
 

@@ -1,6 +1,6 @@
 // The stakes that the viewer sets in the ground for the next flash to answer, and where they may
 // go.
-import ./places { Place, hill, paces_between, porch }
+import ./places { Place, Spot, hill, paces_between, porch }
 
 pub type Kind = oak | town
 
@@ -8,6 +8,9 @@ pub data Stake { kind: Kind, place: Place }
 
 const most_oaks = 12
 const most_towns = 3
+
+// A touch pulls up a stake that's under this many paces away.
+const reach = 40
 
 pub table Refusal | words: Str {
   garden          | "That's your garden."
@@ -48,6 +51,13 @@ pub fn refusal_of(stake: Stake, is_in_water: Bool, near: Neighbors) -> Refusal? 
   }
 
   none
+}
+
+// Which of these stakes a touch pulls up: the nearest that's in reach, and in a tie the last.
+pub fn touched(stakes: [Stake], spot: Spot) -> Int? {
+  nearest = try stakes.map(stake => spot.paces_to(stake.place)).min()
+  if nearest >= reach { return none }
+  stakes.find_last_where(stake => spot.paces_to(stake.place) == nearest)
 }
 
 // A bolt answers its stakes in this order, so that the order in which they were set can't change

@@ -36,3 +36,26 @@ test "of several reasons, the first is given" {
   expect refusal_of(stake, false, Neighbors { ..nothing, own_towns: 3 }) == :enough_towns
   expect refusal_of(oak_at(800, 100), false, Neighbors { ..crowd, oaks: [] }) is none
 }
+
+test "a touch reaches a stake up to its last whole pace, and no further" {
+  stakes = [oak_at(600, 150), town_at(0, 500)]
+  (x, y, expected) = each(
+    (600, 150, some(0)),
+    (639, 150, some(0)),
+    (640, 150, none),
+    (628, 178, some(0)),
+    (624, 182, none),
+    (-39, 500, some(1)),
+    (-40, 500, none),
+  )
+  expect touched(stakes, Spot { x, y }) == expected
+  expect touched([], Spot { x, y }) is none
+}
+
+// The second is 30.8 paces from the tie's spot, and the others are 30 and 31.
+test "of stakes in reach it's the nearest in whole paces, and in a tie the last" {
+  (west, east, south) = (oak_at(600, 150), town_at(660, 157), oak_at(630, 181))
+  expect touched([west, east, south], Spot { x: 630, y: 150 }) == 1
+  expect touched([south, east, west], Spot { x: 630, y: 150 }) == 2
+  expect touched([west, east, south], Spot { x: 629, y: 150 }) == 0
+}
