@@ -5,12 +5,12 @@ import graphics
 import shading { Vec2, vec2 }
 import widgets/shortcuts
 import ./captions { Aim, Captions, Lettering }
-import ./choices { StakeButtons, advice }
-import ./history/land { place_of }
+import ./choices { Notice, StakeButtons, advice }
+import ./history/land { place_of, point_of, spot_of }
 import ./picture/painter { Painter }
 import ./picture/view { View }
 import ./rules/places { Place, hill }
-import ./rules/stakes { Kind, Refusal, Stake }
+import ./rules/stakes { Kind, Stake }
 import ./sound { BrowserSpeaker, Speaker }
 import ./world { World }
 
@@ -64,40 +64,46 @@ view Page(seed: u32? = none) at "/" {
 
   // While there's a choice, a touch or Space sets that kind of stake.
   var choice: Kind? = none
-  var refusal: Refusal? = none
+  var notice: Notice? = none
   var listener = shortcuts.Listener()
 
-  // Choosing the same again cancels it.
+  // Choosing the same again cancels it. Escape with nothing chosen leaves the notice be.
   fn choose(kind: Kind?) {
+    if kind is none and @choice is none { return }
     @choice = if kind == @choice { none } else { kind }
-    @refusal = none
+    @notice = none
   }
 
-  action refuse(reason: Refusal) {
+  action tell(what: Notice) {
     restart if running
 
-    @refusal = reason
+    @notice = what
     await sleep(3s)
-    @refusal = none
+    @notice = none
   }
 
-  fn act_on(place: Place) {
-    kind = @choice else return @world.call_bolt(place)
-    if @world.set_stake(Stake { kind, place }) is some(reason) {
-      refuse(reason)
+  fn act_on(at: Vec2) {
+    kind = @choice else return pull_up_or_strike(at)
+    if @world.set_stake(Stake { kind, place: place_of(at) }) is some(reason) {
+      tell(:refused(reason))
     } else {
       choose(none)
+      tell(:staked)
     }
+  }
+
+  fn pull_up_or_strike(at: Vec2) {
+    if @world.pull_up(spot_of(at)) { tell(:pulled_up) } else { @world.call_bolt(place_of(at)) }
   }
 
   fn touch(event: PointerEvent) {
     uv = vec2(F32(event.x / max(event.width, 1.0)), F32(event.y / max(event.height, 1.0)))
-    act_on(place_of(@sheet.point_at(uv)))
+    act_on(@sheet.point_at(uv))
   }
 
   fn act_on_aim() {
     sound.wake()
-    act_on(@aim else hill)
+    act_on(point_of(@aim else hill))
   }
 
   fn move_aim(way: Vec2) { @aim = @sheet.nudge(@aim else hill, way * aim_step) }
@@ -130,7 +136,7 @@ view Page(seed: u32? = none) at "/" {
     <canvas
       id="valley"
       role="img"
-      aria-label="A valley in the rain. Touch it to call down lightning, or aim with the arrow keys and press Space. Press O or T first to plant an oak or found a town there."
+      aria-label="A valley in the rain. Touch it to call down lightning, or aim with the arrow keys and press Space. Press O or T first to plant an oak or found a town there. That sets a stake with a flag. Until the next bolt falls, you can pull it up: with neither Oak nor Town chosen, touch the flag, or aim at it and press Space."
       tabindex="0"
       autofocus
       on.mount={@screen = element}
@@ -148,7 +154,8 @@ view Page(seed: u32? = none) at "/" {
     if @has_gpu == true {
       <Lettering
         captions={Captions(@world, @sheet, @window_size)}
-        advice={advice(@choice, @refusal)}
+        advice={advice(@choice, @notice)}
+        is_staking={@choice is not none}
       />
     }
     if @aim is some(aim) { <Aim place={aim} view={@sheet}/> }

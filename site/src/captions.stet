@@ -149,8 +149,8 @@ pub view Aim(place: Place, view: View) {
   <span class="aim" style.left="{label.left}%" style.top="{label.top}%"></span>
 }
 
-// `advice` is empty unless the next touch would set a stake.
-pub view Lettering(captions: Captions, advice: Str) {
+// `is_staking` is whether the next touch would set a stake.
+pub view Lettering(captions: Captions, advice: Str, is_staking: Bool) {
   <div class="lettering">
     <div class="names">
       for k, label in captions.towns key k {
@@ -182,7 +182,7 @@ pub view Lettering(captions: Captions, advice: Str) {
       <p class="news" role="status">{captions.news}</p>
       if captions.coming is some(coming) {
         <p class="coming">{coming}</p>
-      } else if advice.is_empty() {
+      } else if not is_staking {
         <p class="coming">"Touch anywhere to call down a bolt."</p>
       }
       <p class="advice" role="status">{advice}</p>

@@ -9,11 +9,16 @@ pub const commands: List<Command<Kind?>> = [
   Command { id: none, label: "Cancel", keys: "escape" },
 ]
 
-pub table advice(choice: Kind?, refusal: Refusal?) -> Str {
-  _           | some(reason) => reason.words
-  some(:oak)  | none         => "Touch the ground to plant an oak."
-  some(:town) | none         => "Touch the ground to found a town."
-  none        | none         => ""
+// What came of the last press, which the caption tells for a while.
+pub type Notice = refused(Refusal) | staked | pulled_up
+
+pub table advice(choice: Kind?, notice: Notice?) -> Str {
+  _           | some(:refused(reason)) => reason.words
+  _           | some(:staked)          => "Touch a flag to pull it up."
+  _           | some(:pulled_up)       => "You pull up the stake."
+  some(:oak)  | none                   => "Touch the ground to plant an oak."
+  some(:town) | none                   => "Touch the ground to found a town."
+  none        | none                   => ""
 }
 
 pub view StakeButtons(choice: Kind?, on.choose: Kind) {

@@ -9,6 +9,8 @@ with test_tabs
 
 const oak_advice = "Touch the ground to plant an oak."
 const town_advice = "Touch the ground to found a town."
+const flag_advice = "Touch a flag to pull it up."
+const pulled_up = "You pull up the stake."
 
 fn chosen(tab: BrowserTab) -> List<Text> { tab.texts(css("[aria-pressed=true], .advice")) }
 
@@ -49,15 +51,15 @@ test "a refused stake gives its reason, and leaves the choice on" {
   touch(tab, vec2(700, 595))
   expect chosen(tab) == ["That's water.", "Oak"] and tab.count(css(".flag")) == 0
   touch(tab, vec2(600, 150))
-  expect chosen(tab) == [""] and tab.count(css(".flag")) == 1
+  expect chosen(tab) == [flag_advice] and tab.count(css(".flag")) == 1
   set_stake(tab, "Oak", vec2(630, 150))
   expect chosen(tab) == ["That ground is taken.", "Oak"]
   wait(200ms)
   expect tab.count(css(".ring")) == 0
 
-  // This bolt's thunder has 30 paces to go to the oak, and 808 to the porch.
+  // This bolt's thunder has 40 paces to go to the oak, and 801 to the porch.
   tab.press("escape")
-  touch(tab, vec2(630, 150))
+  touch(tab, vec2(640, 150))
   wait(600ms)
   expect tab.texts(css(".ring")) == ["1650"] and tab.count(css(".flag")) == 0
   wait(8s)
@@ -92,13 +94,55 @@ test "after a click on any button, the arrows and Space still work" {
   tab.key_repeat("space")
   tab.key_up("space")
   wait(500ms)
-  expect chosen(tab) == [""] and tab.count(css(".ring")) == 0
+  expect chosen(tab) == [flag_advice] and tab.count(css(".ring")) == 0
   (x, y) = pixel_of(tab, vec2(520, 220))
   flag = tab.bounding_box(css(".flag path"))
   expect (flag.x - x).abs() < 2 and (flag.y + flag.height - y).abs() < 2
 
+  // The aim moves off the flag, which Space would pull up.
   tab.click("Mute")
+  tab.press("up")
   tab.press("space")
   wait(200ms)
   expect tab.texts(css(".ring")) == ["1650"] and tab.is_visible("Listen")
+}
+
+test "the lines about flags stay for three seconds, or until another or a change of choice" {
+  set_time_limit(20m)
+  tab = open_seed(1)
+  wait(200ms)
+  set_stake(tab, "Oak", vec2(600, 150))
+  expect tab.texts(css(".coming")) == ["Touch anywhere to call down a bolt."]
+
+  // Neither Escape with nothing chosen nor a bolt ends one.
+  tab.press("escape")
+  touch(tab, doorstep)
+  wait(2900ms)
+  expect chosen(tab) == [flag_advice]
+  wait(200ms)
+  expect chosen(tab) == [""]
+
+  set_stake(tab, "Oak", vec2(800, 150))
+  wait(1s)
+  touch(tab, vec2(800, 150))
+  wait(2900ms)
+  expect chosen(tab) == [pulled_up]
+  wait(200ms)
+  expect chosen(tab) == [""]
+
+  set_stake(tab, "Oak", vec2(800, 150))
+  tab.press("t")
+  expect chosen(tab) == [town_advice, "Town"]
+  tab.press("t")
+  expect chosen(tab) == [""]
+  touch(tab, vec2(800, 150))
+  expect chosen(tab) == [pulled_up]
+  tab.click("Oak")
+  expect chosen(tab) == [oak_advice, "Oak"]
+}
+
+test "the map's description tells how to pull up a stake" {
+  set_time_limit(20m)
+  description = open_seed(1).attribute(css("canvas"), "aria-label") else panic("it has one")
+  expect description.contains("pull it up") and description.contains("touch the flag")
 }

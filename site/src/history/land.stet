@@ -1,6 +1,6 @@
 // The lie of the land, which never changes, and its climate, which does.
 import shading { Vec2, abs, exp, noise, random, smoothstep, vec2 }
-import ../rules/places { Place }
+import ../rules/places { Place, Spot }
 import ./calendar
 
 pub const extent = vec2(F32(places.valley_length), F32(places.valley_breadth))
@@ -15,6 +15,10 @@ pub fn place_of(at: Vec2) -> Place {
     x: at.x.round().to_int_clamped(0, places.valley_length),
     y: at.y.round().to_int_clamped(0, places.valley_breadth),
   }
+}
+
+pub fn spot_of(at: Vec2) -> Spot {
+  Spot { x: at.x.round().to_int_clamped(), y: at.y.round().to_int_clamped() }
 }
 
 pub fn is_in_valley(at: Vec2) -> Bool { 0 <= at.x <= extent.x and 0 <= at.y <= extent.y }
