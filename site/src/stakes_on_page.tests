@@ -187,3 +187,201 @@ test "three towns are the most, and they keep their names when the window is tur
   valley.grow(stakes: [town_at(600, 150), town_at(1400, 800), town_at(1450, 600)])
   expect names == valley.towns.map(town => town.name)
 }
+
+fn Visit.advice(self) -> Text { @tab.texts(css(".advice")).join("") }
+fn Visit.rings(self) -> List<Text> { @tab.texts(css(".ring")) }
+
+// Whether there's just one flag, with its foot on this spot.
+fn Visit.has_only_flag_at(self, foot: Vec2) -> Bool {
+  if @flags() != 1 { return false }
+  (x, y) = pixel_of(@tab, foot)
+  flag = @tab.bounding_box(css(".flag path"))
+  (flag.x - x).abs() < 2 and (flag.y + flag.height - y).abs() < 2
+}
+
+const unstaked_news = "The pear tree is gone. The house has a new wing."
+
+test "a touch pulls up a stake, calls no bolt, and leaves no oak and no news" {
+  set_time_limit(20m)
+  visit = Visit()
+  visit.skip_to(1s)
+  set_stake(visit.tab, "Oak", oak_spot)
+  expect visit.advice() == "Touch a flag to pull it up."
+  visit.skip_to(2s)
+  touch(visit.tab, oak_spot)
+  expect visit.flags() == 0 and visit.advice() == "You pull up the stake."
+  expect visit.tab.count(css("[aria-pressed=true]")) == 0
+  visit.skip_to(2900ms)
+  expect visit.rings() == []
+  visit.skip_to(3400ms)
+  expect visit.rings() == ["1650"]
+  visit.skip_to(4900ms)
+  expect visit.advice() == "You pull up the stake."
+  visit.skip_to(5100ms)
+  expect visit.advice() == ""
+  visit.watch(13s)
+  expect not visit.shows_oak(oak_spot) and visit.news() == unstaked_news
+}
+
+test "a touch 35 paces off pulls a stake up, and one 40 paces off calls its bolt" {
+  set_time_limit(20m)
+  (x, is_pulled_up) = each((F32(635), true), (F32(640), false))
+  visit = Visit()
+  visit.skip_to(1s)
+  set_stake(visit.tab, "Oak", oak_spot)
+  visit.skip_to(2s)
+  touch(visit.tab, vec2(x, 150))
+  expect visit.flags() == if is_pulled_up { 0 } else { 1 }
+  visit.skip_to(2400ms)
+  expect visit.rings().is_empty() == is_pulled_up
+  visit.watch(13s)
+  expect visit.year() == "1650" and visit.shows_oak(oak_spot) == not is_pulled_up
+}
+
+test "a held touch pulls up just the nearer of two stakes, and in a tie the one set last" {
+  set_time_limit(20m)
+  (west, east) = (oak_spot, vec2(660, 150))
+  (first, second, at, left) = each(
+    (west, east, vec2(630, 150), west),
+    (east, west, vec2(630, 150), east),
+    (west, east, vec2(625, 150), east),
+    (east, west, vec2(625, 150), east),
+  )
+  visit = Visit()
+  visit.skip_to(1s)
+  for foot in [first, second] { set_stake(visit.tab, "Oak", foot) }
+  (x, y) = pixel_of(visit.tab, at)
+  visit.tab.point_at(css("canvas"), x, y)
+  visit.tab.pointer_down()
+  visit.skip_to(2s)
+  visit.tab.pointer_up()
+  visit.skip_to(2800ms)
+  expect visit.has_only_flag_at(left) and visit.rings() == []
+}
+
+// Calls a bolt every 400 ms from 15 s, and returns all that the page says on the way to 2600.
+fn Visit.words_to_2600(self) -> List<List<Text>> {
+  var words = List<List<Text>>()
+  for k in 0..45 {
+    @skip_to(15s + 400ms * k)
+    words.push(@tab.texts(css(".town, header")))
+    if k < 19 { touch(@tab, hilltop) }
+  }
+
+  expect @year() == "2600"
+  words
+}
+
+test "a town that's pulled up gives back its place in the limit, and changes no history" {
+  set_time_limit(20m)
+  (south, north) = (vec2(1400, 800), vec2(100, 100))
+  careful = Visit()
+  careful.skip_to(1s)
+  for at in [town_spot, south, north] { set_stake(careful.tab, "Town", at) }
+  expected = careful.words_to_2600()
+  careful.watch(34s)
+  expected_sight = careful.sight()
+  careful.tab.close()
+
+  visit = Visit()
+  visit.skip_to(1s)
+  for at in [town_spot, oak_spot, south] { set_stake(visit.tab, "Town", at) }
+  touch(visit.tab, oak_spot)
+  set_stake(visit.tab, "Town", north)
+  expect visit.flags() == 3 and visit.advice() == "Touch a flag to pull it up."
+  visit.skip_to(15s)
+  expect visit.year() == "1650" and visit.gold_names().size == 3
+  expect visit.words_to_2600() == expected
+  visit.watch(34s)
+  expect visit.sight() == expected_sight
+}
+
+test "while Oak is chosen a touch on a flag is refused, and its ground is free once it's up" {
+  set_time_limit(20m)
+  visit = Visit()
+  visit.skip_to(1s)
+  for _ in 0..2 { set_stake(visit.tab, "Oak", oak_spot) }
+  expect visit.advice() == "That ground is taken." and visit.flags() == 1
+  visit.tab.press("escape")
+  touch(visit.tab, oak_spot)
+  expect visit.flags() == 0
+  set_stake(visit.tab, "Oak", oak_spot)
+  expect visit.has_only_flag_at(oak_spot)
+  visit.watch(13s)
+  expect visit.shows_oak(oak_spot) and visit.news() == "{unstaked_news} Your oak takes root."
+}
+
+test "Space sets a stake, a held Space pulls it up, and only the next calls a bolt" {
+  set_time_limit(20m)
+  (visit, aim) = (Visit(), vec2(600, 300))
+  visit.skip_to(1s)
+  for _ in 0..5 { visit.tab.press("right") }
+  visit.tab.press("o")
+  visit.tab.press("space")
+  expect visit.has_only_flag_at(aim)
+  visit.tab.key_down("space")
+  for _ in 0..5 {
+    wait(200ms)
+    visit.tab.key_repeat("space")
+  }
+
+  visit.tab.key_up("space")
+  visit.skip_to(2200ms)
+  expect visit.flags() == 0 and visit.rings() == []
+
+  // Thunder takes 7.3 seconds from the aim to the porch.
+  visit.tab.press("space")
+  visit.skip_to(2800ms)
+  expect visit.tab.texts(css(".coming")) == ["Thunder brings 1650 in 7 seconds."]
+  visit.watch(13s)
+  expect not visit.shows_oak(aim) and visit.news() == unstaked_news
+}
+
+test "a town that's pulled up long after it was staked leaves 1700 as it would have been" {
+  set_time_limit(20m)
+  unstaked = Visit()
+  unstaked.watch(32s)
+  expected = unstaked.sight()
+  unstaked.tab.close()
+
+  visit = Visit()
+  visit.skip_to(4s)
+  set_stake(visit.tab, "Town", town_spot)
+  visit.skip_to(15s)
+  touch(visit.tab, town_spot)
+  expect visit.flags() == 0
+  visit.skip_to(19_800ms)
+  expect visit.rings() == []
+  visit.skip_to(20_600ms)
+  expect visit.tab.texts(css(".coming")) == ["Thunder brings 1700 in 9 seconds."]
+  expect visit.gold_names() == []
+  visit.watch(32s)
+  expect visit.year() == "1700" and visit.sight() == expected
+}
+
+test "once its bolt has fallen, a touch on a flag or on its oak calls a bolt, and the oak stands" {
+  set_time_limit(20m)
+  (time, flags) = each((4s, 1), (15s, 0))
+  visit = Visit()
+  visit.skip_to(1s)
+  set_stake(visit.tab, "Oak", oak_spot)
+  visit.skip_to(time)
+  touch(visit.tab, oak_spot)
+  expect visit.flags() == flags and visit.advice() != "You pull up the stake."
+  visit.watch(time + 10s)
+  expect visit.year() == "1700" and visit.shows_oak(oak_spot)
+}
+
+// This window shows 200 paces beyond each end of the valley, at 2.5 paces to a pixel.
+test "a touch beyond the valley's edge is measured from where it lands" {
+  set_time_limit(20m)
+  (x, is_pulled_up) = each((F32(-35), true), (F32(-45), false))
+  tab = open_seed(1, width: 800, height: 280)
+  wait(500ms)
+  set_stake(tab, "Oak", vec2(-45, 300))
+  expect tab.count(css(".flag")) == 1
+  touch(tab, vec2(x, 300))
+  expect tab.count(css(".flag")) == if is_pulled_up { 0 } else { 1 }
+  wait(200ms)
+  expect tab.texts(css(".ring")).is_empty() == is_pulled_up
+}
