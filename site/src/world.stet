@@ -117,9 +117,45 @@ fn World.neighbors(self) -> Neighbors {
 // Returns false if there's no stake to pull up there. One whose bolt has fallen can't be, even
 // while its flag stands, since a flash has shown what came of it.
 pub fn World.pull_up(edit self, spot: Spot) -> Bool {
+  spec waiting = old @stakes
+  claim result == any stake in waiting { spot.paces_to(stake.place) < 40 }
+
+  // Just one goes. None is nearer than it, and none that was set later is as near.
+  claim if result {
+    any gone, stake in waiting {
+      paces = spot.paces_to(stake.place)
+      @stakes == waiting[..gone] + waiting[gone + 1..] and every j, other in waiting {
+        if j > gone {
+          spot.paces_to(other.place) > paces
+        } else {
+          spot.paces_to(other.place) >= paces
+        }
+      }
+    }
+  } else {
+    @stakes == waiting
+  }
+
+  // It calls no bolt, and touches neither the storm, the news nor anything that a flash has shown.
+  claim identical(self, World { ..old self, stakes: @stakes })
+
   k = touched(@stakes, spot) else return false
   _ = @stakes.remove(k)
   true
+}
+
+spec fn World.after_slip(self, stake: Stake) -> World {
+  var world = self
+  if world.set_stake(stake) is none {
+    _ = world.pull_up(Spot { x: stake.place.x, y: stake.place.y })
+  }
+
+  world
+}
+
+// A touch on the stake that was just set takes it back, and leaves no trace.
+pub proof fn leaves_no_trace(world: World, stake: Stake) {
+  claim identical(world.after_slip(stake), world)
 }
 
 // A stake keeps its flag until thunder has brought its answer to its spot.

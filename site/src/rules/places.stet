@@ -31,6 +31,9 @@ pub data Spot { x: Int, y: Int }
 
 // The straight distance, rounded down.
 pub fn Spot.paces_to(self, place: Place) -> Int {
+  spec squared = (@x - place.x) * (@x - place.x) + (@y - place.y) * (@y - place.y)
+  claim result >= 0 and result * result <= squared < (result + 1) * (result + 1)
+
   (along, across) = (@x - place.x, @y - place.y)
   (along * along + across * across).isqrt()
 }
