@@ -9,7 +9,7 @@ import ./history/valley { Valley }
 import ./picture/home { Piece }
 import ./picture/view { View }
 import ./planter { drawn_place }
-import ./rules/places { Place, porch }
+import ./rules/places { Place, Spot, porch }
 import ./rules/stakes { Stake }
 import ./rules/storm { Strike }
 import ./world { World }
@@ -185,13 +185,32 @@ fn Record.try_stakes(edit self, edit world: World, edit rng: Rng) {
   }
 }
 
+// Each touch is near a flag, whether or not that one's bolt has fallen.
+fn Record.try_pulls(edit self, edit world: World, edit rng: Rng) {
+  for _ in 0..rng.below(4) {
+    flags = world.flags()
+    if flags.is_empty() { return }
+    foot = flags[rng.below(flags.size)].place
+    (x, y) = (foot.x + rng.below(81) - 40, foot.y + rng.below(81) - 40)
+    var pulled: Int? = none, least = 39.0
+    for k, stake in @staked {
+      paces = F64((stake.place.x - x).pow(2) + (stake.place.y - y).pow(2)).sqrt().floor()
+      if paces <= least { (pulled, least) = (k, paces) }
+    }
+
+    expect world.pull_up(Spot { x, y }) == (pulled is not none)
+    if pulled is some(k) { _ = @staked.remove(k) }
+  }
+}
+
 // Each spell is a run of bolts in one place, a bolt beside the house, and a lull.
-fn expect_modeled_news(seed: u32, has_stakes: Bool) {
+fn expect_modeled_news(seed: u32, has_stakes: Bool, has_pulls: Bool = false) {
   var world = World(seed), record = Record { valley: Valley(seed) }, rng = random.new(seed)
   for bolts in [rng.below(5), 30, rng.below(12), 30, 40] {
     far = Place { x: rng.below(1601), y: rng.below(1001) }
     for _ in 0..bolts {
       if has_stakes { record.try_stakes(edit world, edit rng) }
+      if has_pulls { record.try_pulls(edit world, edit rng) }
       world.call_bolt(far)
       record.watch(edit world, edit rng, 400)
     }
@@ -211,4 +230,9 @@ test "in any storm, the news is just what the model says" {
 test "in any storm and with any stakes, the news is just what the model says" {
   set_time_limit(10m)
   expect_modeled_news(u32(each(0..4)), true)
+}
+
+test "when stakes are pulled up too, the news is just what the model says" {
+  set_time_limit(10m)
+  expect_modeled_news(u32(each(0..4)), true, has_pulls: true)
 }
