@@ -385,3 +385,48 @@ test "a touch beyond the valley's edge is measured from where it lands" {
   wait(200ms)
   expect tab.texts(css(".ring")).is_empty() == is_pulled_up
 }
+
+const hint = "Touch a flag to pull it up."
+
+// The width and height of each flag's outline, which are the same in any color.
+fn Visit.flag_shapes(self) -> List<Vec2> {
+  @tab.bounding_boxes(css(".flag path")).map(box => vec2(F32(box.width), F32(box.height)))
+}
+
+fn look_alike(shape: Vec2, other: Vec2) -> Bool { (shape - other).length() < 3 }
+
+test "when its bolt falls, a flag changes its shape and the caption stops offering to pull it up" {
+  set_time_limit(20m)
+  visit = Visit()
+  visit.skip_to(1s)
+  set_stake(visit.tab, "Oak", oak_spot)
+  visit.skip_to(2500ms)
+  expect visit.advice() == hint
+  fresh = visit.flag_shapes()[0]
+  visit.skip_to(3500ms)
+  expect visit.advice() == ""
+  expect visit.has_only_flag_at(oak_spot) and not look_alike(visit.flag_shapes()[0], fresh)
+  touch(visit.tab, oak_spot)
+  visit.watch(14s)
+  expect visit.year() == "1700" and visit.shows_oak(oak_spot)
+}
+
+test "a stake that's set after a bolt has its own hint, and a flag unlike the answered one" {
+  set_time_limit(20m)
+  visit = Visit()
+  visit.skip_to(1s)
+  set_stake(visit.tab, "Oak", oak_spot)
+  visit.skip_to(3500ms)
+  set_stake(visit.tab, "Oak", town_spot)
+  visit.skip_to(4s)
+  shapes = visit.flag_shapes()
+  expect shapes.size == 2 and not look_alike(shapes[0], shapes[1])
+  visit.skip_to(6400ms)
+  expect visit.advice() == hint
+  visit.skip_to(6600ms)
+  expect visit.advice() == ""
+  visit.skip_to(7s)
+  touch(visit.tab, town_spot)
+  visit.skip_to(7600ms)
+  expect visit.flags() == 0 and visit.rings() == ["1650"]
+}
