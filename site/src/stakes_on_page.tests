@@ -1,5 +1,6 @@
 // What comes of stakes, as the page shows it. Each test is a visit to seed 1 at 960 by 600, where
 // the storm's own bolts fall at 3 s and 20 s.
+import random
 import shading { Vec2, vec2 }
 import test_tabs { BrowserTab, TestColor, css, wait }
 import ./history/land { doorstep, hilltop }
@@ -429,4 +430,30 @@ test "a stake that's set after a bolt has its own hint, and a flag unlike the an
   touch(visit.tab, town_spot)
   visit.skip_to(7600ms)
   expect visit.flags() == 0 and visit.rings() == ["1650"]
+}
+
+// The bolts fall on the porch, so that each flag is still standing when it's touched.
+test "whenever the bolts fall, the hint and the flag offer just what a touch then does" {
+  set_time_limit(20m)
+  visit = Visit()
+  var rng = random.new(1), pulled = 0
+  for k in 0..12 {
+    wait(1s)
+    foot = vec2(F32(100 + k * 60), 100)
+    for _ in 0..rng.below(3) { touch(visit.tab, doorstep) }
+    wait(200ms * rng.below(4))
+    set_stake(visit.tab, "Oak", foot)
+    fresh = visit.flag_shapes()[0]
+    wait(200ms * rng.below(6))
+    if rng.chance(0.3) { touch(visit.tab, doorstep) }
+    wait(200ms * rng.below(6))
+
+    offers = [visit.advice() == hint, look_alike(visit.flag_shapes()[0], fresh)]
+    touch(visit.tab, foot)
+    is_pulled_up = visit.flags() == 0
+    expect offers == [is_pulled_up, is_pulled_up]
+    if is_pulled_up { pulled += 1 }
+  }
+
+  expect 3 <= pulled <= 9
 }
