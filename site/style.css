@@ -103,17 +103,24 @@ button[aria-pressed="true"] { color: var(--night); background: var(--paper); }
   border-radius: 1em;
 }
 
-/* The foot of the icon's pole is a quarter of the way across it, and just above its bottom. */
+/* The foot of the icon's pole is --pole of the way across it, and just above its bottom. */
 .flag {
+  --pole: 25%;
+  --cloth: var(--leaf);
   position: absolute;
   display: flex;
-  translate: -25% -92%;
+  translate: calc(-1 * var(--pole)) -92%;
   filter: drop-shadow(0 0 1px var(--night)) drop-shadow(0 0 1px var(--night));
 }
 
 .flag svg { width: clamp(13px, 2.7vmin, 24px); height: auto; }
-.flag path { fill: var(--leaf); }
-.flag.for-town path { fill: var(--gold); }
+.flag.for-town { --cloth: var(--gold); }
+.flag path { fill: var(--cloth); }
+
+/* Once its bolt has fallen, the solid pennant becomes a hollow square, which needs more room. */
+.flag.answered { --pole: 17%; }
+.flag.answered svg { width: clamp(17px, 3.4vmin, 29px); }
+.flag.answered path { fill: var(--night); stroke: var(--cloth); }
 
 /* The place that Space will strike. */
 .aim {

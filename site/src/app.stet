@@ -154,7 +154,7 @@ view Page(seed: u32? = none) at "/" {
     if @has_gpu == true {
       <Lettering
         captions={Captions(@world, @sheet, @window_size)}
-        advice={advice(@choice, @notice)}
+        advice={advice(@choice, @notice, not @world.stakes.is_empty())}
         is_staking={@choice is not none}
       />
     }

@@ -17,8 +17,9 @@ const flash_names_ms = 1000
 // `left` and `top` are percentages of the window.
 data Label { key text: Text, left: F64, top: F64, is_yours: Bool = false }
 
-// A stake's flag, whose pole stands at these percentages of the window.
-data Flag { kind: Kind, left: F64, top: F64 }
+// A stake's flag, whose pole stands at these percentages of the window. It `is_answered` once its
+// bolt has fallen, and then can't be pulled up.
+data Flag { kind: Kind, left: F64, top: F64, is_answered: Bool }
 
 // A ring's year, with its box in CSS pixels. The page gives it just this box, whatever the font, so
 // that overlaps can be found without measuring.
@@ -51,7 +52,12 @@ pub fn Captions.new(world: World, view: View, window_size: Vec2) -> Captions {
     rings: ring_tags(world.storm, view, window_size),
     flags: world.flags().map(stake => {
       foot = label_at("", point_of(stake.place), view)
-      Flag { kind: stake.kind, left: foot.left, top: foot.top }
+      Flag {
+        kind: stake.kind,
+        left: foot.left,
+        top: foot.top,
+        is_answered: not world.stakes.has(stake),
+      }
     }),
   }
 }
@@ -188,8 +194,13 @@ pub view Lettering(captions: Captions, advice: Str, is_staking: Bool) {
       <p class="advice" role="status">{advice}</p>
     </header>
     for k, flag in captions.flags key k {
-      <span class="flag for-{flag.kind.name}" style.left="{flag.left}%" style.top="{flag.top}%">
-        <Icon name={icons.flag_triangle_right}/>
+      <span
+        class="flag for-{flag.kind.name}"
+        class.answered={flag.is_answered}
+        style.left="{flag.left}%"
+        style.top="{flag.top}%"
+      >
+        <Icon name={if flag.is_answered { icons.flag } else { icons.flag_triangle_right }}/>
       </span>
     }
   </div>

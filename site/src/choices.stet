@@ -12,13 +12,13 @@ pub const commands: List<Command<Kind?>> = [
 // What came of the last press, which the caption tells for a while.
 pub type Notice = refused(Refusal) | staked | pulled_up
 
-pub table advice(choice: Kind?, notice: Notice?) -> Str {
-  _           | some(:refused(reason)) => reason.words
-  _           | some(:staked)          => "Touch a flag to pull it up."
-  _           | some(:pulled_up)       => "You pull up the stake."
-  some(:oak)  | none                   => "Touch the ground to plant an oak."
-  some(:town) | none                   => "Touch the ground to found a town."
-  none        | none                   => ""
+pub table advice(choice: Kind?, notice: Notice?, can_pull_up: Bool) -> Str {
+  _           | some(:refused(reason)) | _    => reason.words
+  _           | some(:staked)          | true => "Touch a flag to pull it up."
+  _           | some(:pulled_up)       | _    => "You pull up the stake."
+  some(:oak)  | _                      | _    => "Touch the ground to plant an oak."
+  some(:town) | _                      | _    => "Touch the ground to found a town."
+  none        | _                      | _    => ""
 }
 
 pub view StakeButtons(choice: Kind?, on.choose: Kind) {

@@ -114,17 +114,24 @@ test "the lines about flags stay for three seconds, or until another or a change
   set_stake(tab, "Oak", vec2(600, 150))
   expect tab.texts(css(".coming")) == ["Touch anywhere to call down a bolt."]
 
-  // Neither Escape with nothing chosen nor a bolt ends one.
-  tab.press("escape")
+  // A bolt ends the hint. This one also puts off the storm's own.
   touch(tab, doorstep)
+  wait(200ms)
+  expect chosen(tab) == [""]
+
+  // Escape with nothing chosen doesn't.
+  set_stake(tab, "Oak", vec2(700, 150))
+  tab.press("escape")
   wait(2900ms)
   expect chosen(tab) == [flag_advice]
   wait(200ms)
   expect chosen(tab) == [""]
 
+  // A bolt doesn't end the other line.
   set_stake(tab, "Oak", vec2(800, 150))
   wait(1s)
   touch(tab, vec2(800, 150))
+  touch(tab, doorstep)
   wait(2900ms)
   expect chosen(tab) == [pulled_up]
   wait(200ms)

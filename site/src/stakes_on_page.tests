@@ -441,11 +441,11 @@ test "whenever the bolts fall, the hint and the flag offer just what a touch the
     wait(1s)
     foot = vec2(F32(100 + k * 60), 100)
     for _ in 0..rng.below(3) { touch(visit.tab, doorstep) }
-    wait(200ms * rng.below(4))
+    wait(200ms * rng.below(3))
     set_stake(visit.tab, "Oak", foot)
     fresh = visit.flag_shapes()[0]
     wait(200ms * rng.below(6))
-    if rng.chance(0.3) { touch(visit.tab, doorstep) }
+    if rng.chance(0.5) { touch(visit.tab, doorstep) }
     wait(200ms * rng.below(6))
 
     offers = [visit.advice() == hint, look_alike(visit.flag_shapes()[0], fresh)]
