@@ -67,3 +67,21 @@ test "towns that are founded together have different names, even if they draw th
 
   expect Set.of(towns.map(town => town.name)).size == 4
 }
+
+test "settlers don't build on a town of yours that's new in their flash" {
+  set_time_limit(120s)
+  (seed, stake, name) = each(
+    (7, town_at(915, 115), "Sallowmere"),
+    (2, town_at(177, 344), "Rainley"),
+    (20, town_at(858, 129), "Kingsmere"),
+  )
+  var valley = Valley(u32(seed))
+  valley.grow(stakes: [stake])
+  yours = copy (valley.towns.first_where(town => town.is_yours) else panic("it's on dry land"))
+  expect yours.name == name
+  while yours.is_lived_in(F32(year_of(valley.era))) {
+    living = valley.towns.filter(town => town.is_lived_in(F32(year_of(valley.era))))
+    expect living.filter(town => (town.at - yours.at).length() < 150) == [yours]
+    valley.grow()
+  }
+}
