@@ -1,7 +1,8 @@
 import ../planter { drawn_place, town_at }
 import ../rules/places { paces_between, porch }
 import ./calendar { year_of }
-import ./land { point_of }
+import ./chance { jitter }
+import ./land { place_of, point_of }
 import ./valley { Valley }
 
 // The houses that are whole in the latest era, and within so many paces of a spot.
@@ -84,4 +85,37 @@ test "settlers don't build on a town of yours that's new in their flash" {
     expect living.filter(town => (town.at - yours.at).length() < 150) == [yours]
     valley.grow()
   }
+}
+
+fn settled_in_latest(valley: Valley) -> List<Town> {
+  valley.towns.filter(town => not town.is_yours and town.founded > F32(year_of(valley.era - 1)))
+}
+
+// A stake changes the valley's luck, but not by its place. So a first try shows where settlers
+// will want to go, and the town is then staked near there.
+test "settlers still come, but keep 150 paces from your town, however much they want its ground" {
+  set_time_limit(10m)
+  seed = u32(each(0..3))
+  var valley = Valley(seed), rng = random.new(seed), contested = 0
+  for _ in 0..25 {
+    var tried = copy valley
+    tried.grow(stakes: [town_at(800, 0)])
+    wanted = settled_in_latest(tried).first() else {
+      valley.grow()
+      continue
+    }
+
+    place = place_of(wanted.at + jitter(edit rng, 120))
+    valley.grow(stakes: [town_at(place.x, place.y)])
+    year = F32(year_of(valley.era))
+    for settled in settled_in_latest(valley) {
+      for yours in valley.towns.filter(town => town.is_yours and town.is_lived_in(year)) {
+        expect (settled.at - yours.at).length() >= 150
+      }
+
+      contested += 1
+    }
+  }
+
+  expect contested >= 3
 }

@@ -4,13 +4,14 @@
 // history can be drawn as it was in any year, and in a different year at each place. A new era only
 // writes dates that lie within it, which is why what a flash has shown can't change afterward.
 import random { Rng }
+import ../rules/places { paces_between }
 import ../rules/stakes { Stake }
 import ./ages { age_in }
 import ./calendar { year_of }
 import ./fields { Fields }
 import ./homestead { Homestead }
 import ./houses { Houses }
-import ./land { Land, doorstep, point_of }
+import ./land { Land, doorstep, place_of, point_of }
 import ./land_use { LandUse }
 import ./lanes { Lanes }
 import ./lattice { Lattice }
@@ -82,6 +83,15 @@ pub fn Valley.grow(edit self, stakes: [Stake] = []) {
   }
 
   claim @has_answered(stakes, @era, old @answers)
+
+  // Settlers keep their distance from each town of yours that's in the flash, old or new.
+  claim every settled in @towns[(old @towns).size..] {
+    every yours in @towns {
+      if not settled.is_yours and yours.is_yours and yours.is_lived_in(F32(year_of(@era))) {
+        paces_between(place_of(settled.at), place_of(yours.at)) >= 150
+      }
+    }
+  }
 
   year = F32(year_of(@era))
   age = age_in(@seed, year_of(@era))
