@@ -1,8 +1,9 @@
 // Towns, each of which is founded, grows for some centuries, and dwindles away.
 import random { Rng }
 import shading { Vec2, abs, smoothstep, vec2 }
+import ../rules/places { paces_between }
 import ./chance { between }
-import ./land { doorstep, extent, floor_y, hilltop }
+import ./land { doorstep, extent, floor_y, hilltop, place_of }
 import ./lattice { Lattice }
 
 const name_starts = [
@@ -52,8 +53,9 @@ pub fn remoteness(towns: [Town], at: Vec2, year: F32) -> F32 {
   least
 }
 
-// Settlers are likelier to come to an empty valley, and always do when no town is young.
-pub fn settle(edit towns: List<Town>, edit rng: Rng, lattice: Lattice, year: F32) {
+// Settlers are likelier to come to an empty valley, and always look for a site when no town is
+// young. They come in the era that runs from `year` to `flash_year`.
+pub fn settle(edit towns: List<Town>, edit rng: Rng, lattice: Lattice, year: F32, flash_year: F32) {
   claim towns.size >= (old towns).size and identical(towns[..(old towns).size], (old towns)[..])
 
   // A new town never takes the name of one that's still lived in.
@@ -63,13 +65,30 @@ pub fn settle(edit towns: List<Town>, edit rng: Rng, lattice: Lattice, year: F32
     }
   }
 
+  // It keeps its distance from each town of yours that's in its first flash.
+  claim every town in towns[(old towns).size..] {
+    not town.is_yours and not crowds_yours(town.at, old towns, flash_year)
+  }
+
   is_needed = not towns.any(town => town.progress(year) < 0.3)
   room = max(4 - towns.count(town => town.is_lived_in(year)), 0)
   if not (is_needed or rng.chance(F64(room) * 0.2)) { return }
 
   sites = List.filled_by(7, _ => vec2(between(edit rng, 150, 1450), between(edit rng, 130, 870)))
-  best = sites.max_by(site => appeal(site, towns, year)) else panic("there are seven sites")
-  found(edit towns, edit rng, lattice.corners[lattice.corner_near(best)], year, is_yours: false)
+  clear = sites.filter(site => not crowds_yours(middle_for(site, lattice), towns, flash_year))
+  best = clear.max_by(site => appeal(site, towns, year)) else return
+  found(edit towns, edit rng, middle_for(best, lattice), year, is_yours: false)
+}
+
+fn middle_for(site: Vec2, lattice: Lattice) -> Vec2 { lattice.corners[lattice.corner_near(site)] }
+
+// Settlers keep 150 paces from a town of yours, and one more since this rounds their middle.
+fn crowds_yours(middle: Vec2, towns: [Town], year: F32) -> Bool {
+  towns.any(town => {
+    town.is_yours
+      and town.is_lived_in(year)
+      and paces_between(place_of(middle), place_of(town.at)) <= 150
+  })
 }
 
 // Founds a town in the era that follows `year`.

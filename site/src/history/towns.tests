@@ -98,23 +98,16 @@ test "settlers still come, but keep 150 paces from your town, however much they 
   seed = u32(each(0..3))
   var valley = Valley(seed), rng = random.new(seed), contested = 0
   for _ in 0..25 {
-    var tried = copy valley
+    var tried = copy valley, staked = copy valley
+    valley.grow()
     tried.grow(stakes: [town_at(800, 0)])
-    wanted = settled_in_latest(tried).first() else {
-      valley.grow()
-      continue
-    }
-
+    wanted = settled_in_latest(tried).first() else continue
     place = place_of(wanted.at + jitter(edit rng, 120))
-    valley.grow(stakes: [town_at(place.x, place.y)])
-    year = F32(year_of(valley.era))
-    for settled in settled_in_latest(valley) {
-      for yours in valley.towns.filter(town => town.is_yours and town.is_lived_in(year)) {
-        expect (settled.at - yours.at).length() >= 150
-      }
-
-      contested += 1
-    }
+    staked.grow(stakes: [town_at(place.x, place.y)])
+    if staked.answers[0].is_lost { continue }
+    settled = settled_in_latest(staked)
+    expect settled.size == 1 and (settled[0].at - point_of(place)).length() >= 150
+    contested += 1
   }
 
   expect contested >= 3

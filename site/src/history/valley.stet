@@ -98,7 +98,10 @@ pub fn Valley.grow(edit self, stakes: [Stake] = []) {
   @river.flow(@land, year)
   @oaks.age(@river, @era + 1)
   @answer(stakes)
-  if @era >= -eras_of_people { settle(edit @towns, edit @rng, @lattice, year) }
+  if @era >= -eras_of_people {
+    settle(edit @towns, edit @rng, @lattice, year, F32(year_of(@era + 1)))
+  }
+
   var uses = @reserved_land()
   @lanes.wear(edit uses, @lattice, @towns, year)
   @houses.build(edit @rng, edit uses, @towns, age, year)
@@ -127,6 +130,8 @@ fn Valley.answer(edit self, stakes: [Stake]) {
   }
 
   claim @has_answered(stakes, @era + 1, old @answers)
+  claim @towns.size >= (old @towns).size
+  claim every town in @towns[(old @towns).size..] { town.is_yours }
 
   (year, era) = (F32(year_of(@era)), @era + 1)
   for k, stake in stakes {
