@@ -2,7 +2,7 @@ import random { Rng }
 import test_tabs { BoundingBox, BrowserTab, css, wait }
 import ./history/land { hilltop }
 import ./history/valley { Valley }
-import ./viewer { open_seed, pixel_of, set_stake, touch }
+import ./viewer { open_seed, pixel_of, set_stake, touch, touch_pixel }
 
 fn year_and_news(tab: BrowserTab) -> List<Text> { tab.texts(css(".year, .news")) }
 
@@ -254,5 +254,56 @@ test "of two rings that are neck and neck, the one that brings its year first ha
     tags = ring_tags(storm, View(960, 600), vec2(960, 600))
     expect tags.map(tag => tag.text) == ["{year_of(next.era)}"]
     _ = storm.roll(17)
+  }
+}
+
+// Each name is whole and in the window, and clear of the others, the buttons and the caption.
+fn expect_names_readable(tab: BrowserTab, width: Int, height: Int) {
+  expect_names_inside(tab, width, height)
+  (names, covers) = (boxes_of(tab, ".town"), boxes_of(tab, "button, header"))
+  for k, name in names {
+    expect not (covers + names[..k]).any(other => other.overlaps(name))
+  }
+}
+
+test "two names that make way for the caption don't land on each other" with test_tabs {
+  set_time_limit(20m)
+  tab = open_seed(1)
+  wait(1s)
+  for at in [vec2(200, 800), vec2(200, 960)] { set_stake(tab, "Town", at) }
+  for time in [2500ms, 10_500ms] {
+    wait(time)
+    expect tab.texts(css(".town.yours")) == ["Yarrowbourne", "Heronstead"]
+    expect_names_readable(tab, 960, 600)
+  }
+}
+
+test "on an upright phone, your town's name doesn't hide a settlers' town's" with test_tabs {
+  set_time_limit(20m)
+  tab = open_seed(1, width: 320, height: 454)
+  wait(1s)
+  for (x, y) in [(30.0, 130.0), (200.0, 150.0), (40.0, 330.0)] {
+    tab.click("Town")
+    touch_pixel(tab, x, y)
+  }
+
+  wait(14s)
+  expect ["Millcote", "Heronstead"].all(name => tab.texts(css(".town")).has(name))
+  expect_names_readable(tab, 320, 454)
+}
+
+fn middle_of(box: BoundingBox) -> Vec2 {
+  vec2(F32(box.x + box.width / 2), F32(box.y + box.height / 2))
+}
+
+test "on a phone on its side, a name makes way for the buttons, and the others stay"
+    with test_tabs {
+  set_time_limit(20m)
+  tab = open_seed(1, width: 844, height: 390)
+  wait(1s)
+  expect tab.texts(css(".town")) == ["Hazelfield", "Sallowmere", "Millcote"]
+  expect_names_readable(tab, 844, 390)
+  for k, expected in [vec2(507.5, 119), vec2(143.8, 188.8), vec2(739.1, 57.5)] {
+    expect (middle_of(boxes_of(tab, ".town")[k]) - expected).length() < 1
   }
 }

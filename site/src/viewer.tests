@@ -51,6 +51,10 @@ pub fn pixel_of(tab: BrowserTab, at: Vec2) -> (F64, F64) {
 // This is `strike` for a window of any shape.
 pub fn touch(tab: BrowserTab, at: Vec2) {
   (x, y) = pixel_of(tab, at)
+  touch_pixel(tab, x, y)
+}
+
+pub fn touch_pixel(tab: BrowserTab, x: F64, y: F64) {
   tab.point_at(css("canvas"), x, y)
   tab.pointer_down()
   tab.pointer_up()
