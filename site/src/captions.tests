@@ -307,3 +307,28 @@ test "on a phone on its side, a name makes way for the buttons, and the others s
     expect (middle_of(boxes_of(tab, ".town")[k]) - expected).length() < 1
   }
 }
+
+// The towns are staked along the window's edges, where the buttons and the caption are. A key
+// changes the caption without waiting for a frame.
+test "in any window and storm, and whatever the caption says, every name can be read"
+    with test_tabs {
+  set_time_limit(20m)
+  tab = open_seed(3)
+  var rng = random.new(3), most = 0
+  for _ in 0..40 {
+    (width, height) = (320 + rng.below(500), 320 + rng.below(300))
+    tab.resize(width, height)
+    wait(200ms)
+    expect_names_readable(tab, width, height)
+    tab.press("t")
+    expect_names_readable(tab, width, height)
+    touch_pixel(tab, F64(rng.below(width)), F64(if rng.chance(0.3) { 5 } else { height - 50 }))
+    tab.press("escape")
+    touch_pixel(tab, F64(rng.below(width)), F64(height / 2))
+    wait(300ms)
+    expect_names_readable(tab, width, height)
+    most = max(most, tab.count(css(".town")))
+  }
+
+  expect most >= 7
+}
