@@ -57,27 +57,19 @@ button[aria-pressed="true"] { color: var(--night); background: var(--paper); }
   position: fixed;
   inset: 0;
   overflow: hidden;
-  container-type: size;
   display: grid;
-  grid-template: minmax(0, 1fr) auto / 100%;
+  grid-template-columns: 100%;
+  align-content: end;
   pointer-events: none;
   user-select: none;
   outline: 3px double rgb(243 234 210 / 0.35);
   outline-offset: -12px;
 }
 
-/* This box ends where the caption begins. */
-.names { --caption-right: 19.4rem; position: relative; }
-
 .town, .ring { position: absolute; white-space: nowrap; }
 
-/* A name is centered on its point, but slides along as far as it must to stay in the window. It
-   also stays above the caption, whose words it would muddle, unless it's well to the right of it. */
+/* names.stet gives each name its place. */
 .town {
-  --floor: clamp(100%, (var(--left) - 4.5em - var(--caption-right)) * 9999, 100cqh);
-  left: 0;
-  top: clamp(0.75em, var(--top), var(--floor) - 0.75em);
-  translate: clamp(0px, var(--left) - 50%, 100cqw - 100%) -50%;
   padding: 0 0.5em;
   font-size: clamp(0.7rem, 1.9vmin, 1.1rem);
   font-style: italic;
@@ -153,7 +145,6 @@ header .advice { font-size: 0.88rem; color: var(--gold); }
 
 /* On a small screen the title shrinks to a strip along the bottom, clear of the porch. */
 @media (max-width: 700px), (max-height: 520px) {
-  .names { --caption-right: 100cqw; }
   header { margin: 0; width: 100%; padding: 0.35rem 0.8rem; border-width: 1px 0 0; }
   h1 { display: none; }
   .lettering { outline: none; }
@@ -165,6 +156,5 @@ header .advice { font-size: 0.88rem; color: var(--gold); }
 /* A phone on its side has no room below the porch for long news, so the strip stops short of
    the house. */
 @media (max-height: 520px) and (orientation: landscape) {
-  .names { --caption-right: 60cqw; }
   header { width: 60%; border-right-width: 1px; }
 }

@@ -7,8 +7,10 @@ import widgets/shortcuts
 import ./captions { Aim, Captions, Lettering }
 import ./choices { Notice, StakeButtons, advice }
 import ./history/land { place_of, point_of, spot_of }
+import ./names { rect_of, watch }
 import ./picture/painter { Painter }
 import ./picture/view { View }
+import ./rules/layout { Rect }
 import ./rules/places { Place, hill }
 import ./rules/stakes { Kind, Stake }
 import ./sound { BrowserSpeaker, Speaker }
@@ -58,6 +60,7 @@ view Page(seed: u32? = none) at "/" {
   var screen: HTMLCanvasElement? = none
   var sheet = View(1600, 1000)
   var window_size = vec2(1600, 1000)
+  var buttons = Rect {}
 
   // Space strikes the hill until an arrow key has been pressed.
   var aim: Place? = none
@@ -108,6 +111,10 @@ view Page(seed: u32? = none) at "/" {
 
   fn move_aim(way: Vec2) { @aim = @sheet.nudge(@aim else hill, way * aim_step) }
 
+  fn watch_buttons(element: HTMLElement) {
+    watch(ResizeObserver(_ => @buttons = rect_of(element)), element)
+  }
+
   task play {
     run while @has_gpu == true and @screen is some(canvas)
 
@@ -156,13 +163,14 @@ view Page(seed: u32? = none) at "/" {
         captions={Captions(@world, @sheet, @window_size)}
         advice={advice(@choice, @notice, not @world.stakes.is_empty())}
         is_staking={@choice is not none}
+        buttons={@buttons}
       />
     }
     if @aim is some(aim) { <Aim place={aim} view={@sheet}/> }
 
     // The arrows and Space go to whatever has the focus, so the buttons hand it back. Someone who
     // has tabbed to the sound's button keeps their place.
-    <div class="buttons">
+    <div class="buttons" on.mount={watch_buttons(element)}>
       if @has_gpu != false {
         <StakeButtons
           choice={@choice}

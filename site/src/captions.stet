@@ -1,11 +1,14 @@
 // The words on the map: the year at the porch, what's coming, and the names of towns and rings.
+import browser
 import icons { Icon }
 import shading { Vec2, vec2 }
 import ./history/calendar { year_of }
 import ./history/land { doorstep, place_of, point_of }
+import ./names { Name, Names, rect_of, watch }
 import ./news
 import ./picture/view { View }
 import ./rules/bulletin { Line }
+import ./rules/layout { Rect }
 import ./rules/places { Place, ms_per_pace, porch }
 import ./rules/stakes { Kind }
 import ./rules/storm { Storm }
@@ -14,12 +17,9 @@ import ./world { World }
 // For this long after a bolt, the names are those of its flash.
 const flash_names_ms = 1000
 
-// `left` and `top` are percentages of the window.
-data Label { key text: Text, left: F64, top: F64, is_yours: Bool = false }
-
 // A stake's flag, whose pole stands at these percentages of the window. It `is_answered` once its
 // bolt has fallen, and then can't be pulled up.
-data Flag { kind: Kind, left: F64, top: F64, is_answered: Bool }
+data Flag { kind: Kind, left: F32, top: F32, is_answered: Bool }
 
 // A ring's year, with its box in CSS pixels. The page gives it just this box, whatever the font, so
 // that overlaps can be found without measuring.
@@ -36,7 +36,9 @@ pub data Captions {
   year: Int,
   news: Text,
   coming: Text?,
-  towns: List<Label>,
+  view: View,
+  window_size: Vec2,
+  towns: List<Name>,
   rings: List<Tag>,
   flags: List<Flag>,
 }
@@ -48,16 +50,13 @@ pub fn Captions.new(world: World, view: View, window_size: Vec2) -> Captions {
     year: year_of(era),
     news: dated(news_lines(world, view), era).join(" "),
     coming: countdown(world.storm),
-    towns: town_labels(world, view),
+    view,
+    window_size,
+    towns: town_names(world, view),
     rings: ring_tags(world.storm, view, window_size),
     flags: world.flags().map(stake => {
-      foot = label_at("", point_of(stake.place), view)
-      Flag {
-        kind: stake.kind,
-        left: foot.left,
-        top: foot.top,
-        is_answered: not world.stakes.has(stake),
-      }
+      foot = percent_of(stake.place, view)
+      Flag { kind: stake.kind, left: foot.x, top: foot.y, is_answered: not world.stakes.has(stake) }
     }),
   }
 }
@@ -87,10 +86,8 @@ fn countdown(storm: Storm) -> Text? {
   "Thunder brings {year_of(strike.era)} in {seconds.with_noun("second", "seconds")}."
 }
 
-fn label_at(text: Str, at: Vec2, view: View) -> Label {
-  percent = view.uv_of(at).to_f64() * 100.0
-  Label { text, left: percent.x, top: percent.y }
-}
+// How far across and down the window a place is.
+fn percent_of(place: Place, view: View) -> Vec2 { view.uv_of(point_of(place)) * 100 }
 
 // The era whose towns are named at a place.
 fn named_era(storm: Storm, place: Place) -> Int {
@@ -102,14 +99,11 @@ fn named_era(storm: Storm, place: Place) -> Int {
 }
 
 // A town is named while it's lived in, by the era at its own middle, if that's in the window.
-fn town_labels(world: World, view: View) -> List<Label> {
+fn town_names(world: World, view: View) -> List<Name> {
   world.valley.towns
     .filter(town => town.is_lived_in(F32(year_of(named_era(world.storm, place_of(town.at))))))
     .filter(town => view.shows(town.at))
-    .map(town => Label {
-      ..label_at(town.name, town.at + view.turn(vec2(0, 34)), view),
-      is_yours: town.is_yours,
-    })
+    .map(town => Name { text: town.name, town: town.at, is_yours: town.is_yours })
 }
 
 // Each ring carries its year toward the porch, for as long as it's more than an echo.
@@ -150,26 +144,20 @@ fn uncrowded(tags: [Tag]) -> List<Tag> {
 
 // Marks the place that Space will strike.
 pub view Aim(place: Place, view: View) {
-  label = label_at("", point_of(place), view)
+  at = percent_of(place, view)
 
-  <span class="aim" style.left="{label.left}%" style.top="{label.top}%"></span>
+  <span class="aim" style.left="{at.x}%" style.top="{at.y}%"></span>
 }
 
 // `is_staking` is whether the next touch would set a stake.
-pub view Lettering(captions: Captions, advice: Str, is_staking: Bool) {
+pub view Lettering(captions: Captions, advice: Str, is_staking: Bool, buttons: Rect) {
+  var caption = Rect {}
+
+  fn watch_caption(element: HTMLElement) {
+    watch(ResizeObserver(_ => @caption = rect_of(element)), element)
+  }
+
   <div class="lettering">
-    <div class="names">
-      for k, label in captions.towns key k {
-        <span
-          class="town"
-          class.yours={label.is_yours}
-          style.--left="{label.left}cqw"
-          style.--top="{label.top}cqh"
-        >
-          {label.text}
-        </span>
-      }
-    </div>
     for tag in captions.rings {
       <span
         class="ring"
@@ -182,7 +170,7 @@ pub view Lettering(captions: Captions, advice: Str, is_staking: Bool) {
         {tag.text}
       </span>
     }
-    <header>
+    <header on.mount={watch_caption(element)}>
       <h1>"Thunder Brings the Years"</h1>
       <p class="year">"{captions.year}"</p>
       <p class="news" role="status">{captions.news}</p>
@@ -203,5 +191,13 @@ pub view Lettering(captions: Captions, advice: Str, is_staking: Bool) {
         <Icon name={if flag.is_answered { icons.flag } else { icons.flag_triangle_right }}/>
       </span>
     }
+
+    // These come last, so that no year or flag can hide one.
+    <Names
+      names={captions.towns}
+      covers={[@caption, buttons]}
+      view={captions.view}
+      window_size={captions.window_size}
+    />
   </div>
 }

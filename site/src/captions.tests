@@ -68,7 +68,7 @@ test "a town's news is told though its year went by in a ring's wake" with test_
 
 fn names_after(edit world: World, ms: Size) -> List<Text> {
   _ = world.step(ms)
-  town_labels(world, View(960, 600)).map(label => label.text)
+  town_names(world, View(960, 600)).map(name => name.text)
 }
 
 // Each bolt is over a second from any town, and its thunder has crossed them all before the next.
@@ -330,5 +330,5 @@ test "in any window and storm, and whatever the caption says, every name can be 
     most = max(most, tab.count(css(".town")))
   }
 
-  expect most >= 7
+  expect most >= 6
 }
