@@ -6,7 +6,7 @@ import test_tabs { BrowserTab, TestColor, css, wait }
 import ./history/land { doorstep, hilltop }
 import ./history/valley { Valley }
 import ./planter { oak_at, town_at }
-import ./viewer { brightness, is_water, open_seed, pixel_of, set_stake, touch }
+import ./viewer { brightness, is_water, open_seed, pixel_of, set_stake, touch, touch_pixel }
 
 with test_tabs
 
@@ -456,4 +456,53 @@ test "whenever the bolts fall, the hint and the flag offer just what a touch the
   }
 
   expect 3 <= pulled <= 9
+}
+
+// Whether there's just one flag, wholly in the window, with an end of its pole on this pixel.
+fn shows_flag_at(tab: BrowserTab, x: F64, y: F64) -> Bool {
+  if tab.count(css(".flag")) != 1 { return false }
+  (flag, window) = (tab.bounding_box(css(".flag path")), tab.bounding_box(css("canvas")))
+  (right, bottom) = (flag.x + flag.width, flag.y + flag.height)
+
+  // Its outline is drawn a pixel beyond that box.
+  is_whole = min(flag.x, flag.y) >= 1 and right <= window.width - 1 and bottom <= window.height - 1
+  is_whole
+    and min((flag.x - x).abs(), (right - x).abs()) < 3
+    and min((flag.y - y).abs(), (bottom - y).abs()) < 3
+}
+
+fn stake_town_at_top(tab: BrowserTab) {
+  for _ in 0..12 { tab.press("up") }
+  tab.press("t")
+  tab.press("space")
+}
+
+test "a town that's staked at the window's top has its whole flag in sight, and then its name" {
+  set_time_limit(20m)
+  (width, height) = each((1920, 969), (1366, 657), (844, 390), (960, 600))
+  tab = open_seed(1, width: width, height: height)
+  tab.set_frame_rate(2)
+  wait(1s)
+  stake_town_at_top(tab)
+  (x, _) = pixel_of(tab, hilltop)
+  is_flagged = shows_flag_at(tab, x, 0)
+  wait(12s)
+  expect (is_flagged, tab.texts(css(".town.yours"))) == (true, ["Yarrowbourne"])
+  expect tab.bounding_box(css(".town.yours")).y >= 0
+}
+
+test "a stake at the window's top is pulled up by the press that set it" {
+  set_time_limit(20m)
+  visit = Visit()
+  visit.skip_to(1s)
+  visit.tab.click("Oak")
+  touch_pixel(visit.tab, 600, 1)
+  expect shows_flag_at(visit.tab, 600, 1)
+  touch_pixel(visit.tab, 600, 1)
+  expect visit.flags() == 0
+  stake_town_at_top(visit.tab)
+  expect visit.flags() == 1
+  visit.tab.press("space")
+  visit.skip_to(2s)
+  expect visit.flags() == 0 and visit.rings() == []
 }
