@@ -506,3 +506,26 @@ test "a stake at the window's top is pulled up by the press that set it" {
   visit.skip_to(2s)
   expect visit.flags() == 0 and visit.rings() == []
 }
+
+// Each of these windows is filled by the valley. One bolt answers each stake, and the next, on its
+// spot, takes the flag away.
+test "on any edge or corner of the window, a flag is whole, before its bolt and after" {
+  set_time_limit(20m)
+  (width, height) = each((1366, 700), (390, 700))
+  tab = open_seed(1, width: width, height: height)
+  tab.set_frame_rate(2)
+  wait(1s)
+  (right, bottom) = (F64(width - 1), F64(height - 1))
+  for x in [0, right * 0.8, right] {
+    for y in [0, 80, bottom] {
+      tab.press("o")
+      touch_pixel(tab, x, y)
+      expect shows_flag_at(tab, x, y)
+      touch(tab, doorstep)
+      wait(500ms)
+      expect shows_flag_at(tab, x, y)
+      touch_pixel(tab, x, y)
+      wait(1s)
+    }
+  }
+}

@@ -32,6 +32,21 @@ test "steps of 40 paces lead from the hill to any place that a finger can touch"
   expect (point_of(aim) - touched).length() < 30
 }
 
+// A town is named just if its middle counts as in the window.
+test "wherever a touch or the aim sets a stake, that counts as in the window" (
+  width: Pixels,
+  height: Pixels,
+  across: Percent,
+  down: Percent,
+) {
+  view = View(width, height)
+  touched = place_of(view.point_at(vec2(F32(across), F32(down)) / 100))
+  expect view.shows(point_of(touched))
+  for way in [vec2(-1, 0), vec2(1, 0), vec2(0, -1), vec2(0, 1)] {
+    expect view.shows(point_of(view.nudge(touched, way * 40)))
+  }
+}
+
 test "the aim stops at the window's edge" {
   view = View(1000, 1000)
   expect view.nudge(Place { x: 210, y: 20 }, vec2(-40, 0)) == Place { x: 200, y: 20 }
