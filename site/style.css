@@ -52,9 +52,11 @@ button[aria-pressed="true"] { color: var(--night); background: var(--paper); }
 
 .notice { position: fixed; inset: 45% 1rem auto; text-align: center; }
 
-/* The lettering lies over the map, and lets touches through to it. */
+/* The lettering lies over the map, and lets touches through to it. It's over the buttons and the
+   aim too, so that they can't hide a flag. */
 .lettering {
   position: fixed;
+  z-index: 1;
   inset: 0;
   overflow: hidden;
   display: grid;
@@ -102,9 +104,13 @@ button[aria-pressed="true"] { color: var(--night); background: var(--paper); }
   position: absolute;
   display: flex;
   translate: calc(-1 * var(--pole)) -92%;
+  transform-origin: var(--pole) 92%;
+  scale: var(--across, 1) var(--upward, 1);
   filter: drop-shadow(0 0 1px var(--night)) drop-shadow(0 0 1px var(--night));
 }
 
+.flag.hangs-down { --upward: -1; }
+.flag.flies-left { --across: -1; }
 .flag svg { width: clamp(13px, 2.7vmin, 24px); height: auto; }
 .flag.for-town { --cloth: var(--gold); }
 .flag path { fill: var(--cloth); }

@@ -10,16 +10,20 @@ import ./picture/view { View }
 import ./rules/bulletin { Line }
 import ./rules/layout { Rect }
 import ./rules/places { Place, ms_per_pace, porch }
-import ./rules/stakes { Kind }
+import ./rules/stakes { Kind, Stake }
 import ./rules/storm { Storm }
 import ./world { World }
 
 // For this long after a bolt, the names are those of its flash.
 const flash_names_ms = 1000
 
-// A stake's flag, whose pole stands at these percentages of the window. It `is_answered` once its
-// bolt has fallen, and then can't be pulled up.
-data Flag { kind: Kind, left: F32, top: F32, is_answered: Bool }
+// No flag is larger than this many CSS pixels, or reaches further than this past its foot.
+const flag_size: F32 = 29
+const flag_overhang: F32 = 2.5
+
+// A stake's flag, whose pole has its foot at these percentages of the window. It `is_answered` once
+// its bolt has fallen, and then can't be pulled up.
+data Flag { kind: Kind, foot: Vec2, is_answered: Bool, hangs_down: Bool, flies_left: Bool }
 
 // A ring's year, with its box in CSS pixels. The page gives it just this box, whatever the font, so
 // that overlaps can be found without measuring.
@@ -54,10 +58,23 @@ pub fn Captions.new(world: World, view: View, window_size: Vec2) -> Captions {
     window_size,
     towns: town_names(world, view),
     rings: ring_tags(world.storm, view, window_size),
-    flags: world.flags().map(stake => {
-      foot = percent_of(stake.place, view)
-      Flag { kind: stake.kind, left: foot.x, top: foot.y, is_answered: not world.stakes.has(stake) }
-    }),
+    flags: world.flags().map(stake => flag_of(stake, world, view, window_size)),
+  }
+}
+
+// Near an edge of the window, a flag turns about its foot to stay whole.
+fn flag_of(stake: Stake, world: World, view: View, window_size: Vec2) -> Flag {
+  var foot = view.uv_of(point_of(stake.place)) * window_size
+  if view.shows(point_of(stake.place)) {
+    foot = foot.min(window_size - flag_overhang).max(vec2(flag_overhang, flag_overhang))
+  }
+
+  Flag {
+    kind: stake.kind,
+    foot: foot / window_size * 100,
+    is_answered: not world.stakes.has(stake),
+    hangs_down: foot.y < flag_size,
+    flies_left: foot.x > window_size.x - flag_size,
   }
 }
 
@@ -85,9 +102,6 @@ fn countdown(storm: Storm) -> Text? {
   seconds = max((strike.arrival(porch) - storm.now).ceil_div(1000), 1)
   "Thunder brings {year_of(strike.era)} in {seconds.with_noun("second", "seconds")}."
 }
-
-// How far across and down the window a place is.
-fn percent_of(place: Place, view: View) -> Vec2 { view.uv_of(point_of(place)) * 100 }
 
 // The era whose towns are named at a place.
 fn named_era(storm: Storm, place: Place) -> Int {
@@ -144,7 +158,7 @@ fn uncrowded(tags: [Tag]) -> List<Tag> {
 
 // Marks the place that Space will strike.
 pub view Aim(place: Place, view: View) {
-  at = percent_of(place, view)
+  at = view.uv_of(point_of(place)) * 100
 
   <span class="aim" style.left="{at.x}%" style.top="{at.y}%"></span>
 }
@@ -185,8 +199,10 @@ pub view Lettering(captions: Captions, advice: Str, is_staking: Bool, buttons: R
       <span
         class="flag for-{flag.kind.name}"
         class.answered={flag.is_answered}
-        style.left="{flag.left}%"
-        style.top="{flag.top}%"
+        class.hangs-down={flag.hangs_down}
+        class.flies-left={flag.flies_left}
+        style.left="{flag.foot.x}%"
+        style.top="{flag.foot.y}%"
       >
         <Icon name={if flag.is_answered { icons.flag } else { icons.flag_triangle_right }}/>
       </span>

@@ -516,7 +516,7 @@ test "on any edge or corner of the window, a flag is whole, before its bolt and 
   tab.set_frame_rate(2)
   wait(1s)
   (right, bottom) = (F64(width - 1), F64(height - 1))
-  for x in [0, right * 0.8, right] {
+  for x in [0, right * 0.6, right] {
     for y in [0, 80, bottom] {
       tab.press("o")
       touch_pixel(tab, x, y)

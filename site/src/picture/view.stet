@@ -2,7 +2,7 @@
 // runs down the sheet, so that the hill and the porch are both in sight. Trees and houses stand
 // upright either way.
 import shading { Camera2d, Vec2, saturate, vec2 }
-import ../history/land { extent, place_of, point_of }
+import ../history/land { extent, place_of, point_of, spot_of }
 import ../rules/places { Place }
 
 // Whatever the window's shape, it shows at least this many paces of the valley.
@@ -36,7 +36,12 @@ pub fn View.point_at(self, uv: Vec2) -> Vec2 { @turn(@camera.top_left + uv * @ca
 
 pub fn View.uv_of(self, at: Vec2) -> Vec2 { (@turn(at) - @camera.top_left) / @camera.size }
 
-pub fn View.shows(self, at: Vec2) -> Bool { 0 <= @uv_of(at).x <= 1 and 0 <= @uv_of(at).y <= 1 }
+// This goes by whole paces, since a stake that's set on the window's edge is rounded to those.
+pub fn View.shows(self, at: Vec2) -> Bool {
+  (first, last) = (spot_of(@point_at(vec2(0, 0))), spot_of(@point_at(vec2(1, 1))))
+  spot = spot_of(at)
+  first.x <= spot.x <= last.x and first.y <= spot.y <= last.y
+}
 
 // Moves a place by so many paces on the sheet, as far as the window and the valley allow.
 pub fn View.nudge(self, place: Place, offset: Vec2) -> Place {
