@@ -5,6 +5,7 @@ import shading { Vec2, vec2 }
 import test_tabs { BrowserTab, TestColor, css, wait }
 import ./history/land { doorstep, hilltop }
 import ./history/valley { Valley }
+import ./picture/view { View }
 import ./planter { oak_at, town_at }
 import ./viewer { brightness, is_water, open_seed, pixel_of, set_stake, touch, touch_pixel }
 
@@ -527,5 +528,32 @@ test "on any edge or corner of the window, a flag is whole, before its bolt and 
       touch_pixel(tab, x, y)
       wait(1s)
     }
+  }
+}
+
+// Whether most of the near side of an oak's ring of stones is to be seen. They're whiter than any
+// leaf, and so have more blue.
+fn Visit.shows_stones(self, foot: Vec2, view: View, least_blue: Int) -> Bool {
+  stones = [vec2(-16, 2), vec2(-10, 6), vec2(0, 7), vec2(10, 6), vec2(16, 2)]
+  stones.count(stone => @look(foot + view.turn(stone)).b >= least_blue) >= 4
+}
+
+test "a new oak behind an old one can be picked out from its first flash, and no sooner" {
+  set_time_limit(20m)
+  (width, height, young) = each((960, 600, vec2(800, 200)), (390, 844, vec2(750, 250)))
+  (visit, view, older) = (Visit(), View(width, height), vec2(800, 250))
+  visit.tab.resize(width, height)
+  visit.tab.set_frame_rate(2)
+  visit.skip_to(1s)
+  set_stake(visit.tab, "Oak", older)
+  visit.skip_to(82s)
+  set_stake(visit.tab, "Oak", young)
+  visit.watch(88_500ms, drawn: 1s)
+  expect [older, young].all(foot => visit.shows_stones(foot, view, 240))
+  visit.watch(91s, drawn: 500ms)
+  expect visit.flags() == 1 and not visit.shows_stones(young, view, 140)
+  for (time, year) in [(98s, "1900"), (115s, "1950")] {
+    visit.watch(time, drawn: 500ms)
+    expect visit.year() == year and [older, young].all(foot => visit.shows_stones(foot, view, 140))
   }
 }
