@@ -1,6 +1,8 @@
+import random
 import ../history/calendar { year_of }
 import ../history/valley { Valley }
 import ../planter { oak_at }
+import ../rules/places { Place, paces_between }
 import ./pear
 
 fn still_in(year: F32) -> Setting {
@@ -35,4 +37,69 @@ test "an oak tops any wild tree in its first flash, and is the pear tree's size 
   (grown, setting) = (Life { born: 1400 }, still_in(1600))
   pear_top = top_of(pear.quad(grown, setting), at => pear.color_at(grown, setting, at))
   expect (tops[5] - pear_top).abs() <= 6
+}
+
+// These points of the sheet, with the oaks laid on them as the scene does it.
+fn painted(planted: Oaks, view: View, year: F32, points: [Vec2]) -> List<Rgba> {
+  var colors = List.filled(points.size, shading.transparent)
+  for oak in in_order(planted, view) {
+    setting = Setting { ..still_in(year), foot: view.turn(oak.at) }
+    quad = oak.quad(setting)
+    for k, at in points {
+      if abs(at.x - quad.center.x) >= quad.across.x or abs(at.y - quad.center.y) >= quad.down.y {
+        continue
+      }
+
+      paint = oak.color_at(setting, at)
+      colors[k] = paint + colors[k] * (1 - paint.a)
+    }
+  }
+
+  colors
+}
+
+// Of the points where an oak that stood alone would have a color that passes, the percentage that
+// still have it.
+fn percent_seen(planted: Oaks, k: Int, view: View, year: F32, passes: fn(Rgba) -> Bool) -> Int {
+  var alone = Oaks()
+  alone.plant(planted.all[k].place, planted.all[k].era)
+  foot = view.turn(alone.all[0].at())
+  grid = List.filled_by(60 * 54, n => foot + vec2(F32(n % 60 * 3 - 90), F32(12 - n / 60 * 3)))
+  own = painted(alone, view, year, grid)
+  marked = List.filled_by(grid.size, n => n).filter(n => passes(own[n]))
+  seen = painted(planted, view, year, marked.map(n => grid[n]))
+  List
+      .filled_by(marked.size, n => seen[n] - own[marked[n]])
+      .count(change => abs(change.r) + abs(change.g) + abs(change.b) < 0.2)
+    * 100 / marked.size
+}
+
+fn is_chalk(color: Rgba) -> Bool { color.b > 0.6 }
+
+// Twelve oaks of drawn ages, as close together as they may be.
+fn thicket(seed: Int, eras: Int) -> Oaks {
+  var rng = random.new(seed), planted = Oaks()
+  while planted.all.size < 12 {
+    place = Place { x: 700 + rng.below(160), y: 150 + rng.below(160) }
+    if planted.all.all(oak => paces_between(oak.place, place) >= 40) {
+      planted.plant(place, 8 - rng.below(eras))
+    }
+  }
+
+  planted
+}
+
+test "however oaks crowd one another, each shows its stones and the rim of its crown" {
+  set_time_limit(10m)
+  planted = thicket(each(0..4), each(1, 3, 8))
+  (view, year) = (each(View(960, 600), View(390, 844)), each(F32(2000), F32(2200)))
+  for k in 0..12 { expect percent_seen(planted, k, view, year, is_chalk) >= 40 }
+}
+
+test "an oak in its first flash is nearly all to be seen, on any side of a grown one" {
+  set_time_limit(10m)
+  var planted = Oaks()
+  planted.plant(Place { x: 800, y: 250 }, 1)
+  planted.plant(Place { x: each(750, 800, 840), y: each(130, 170, 210, 290) }, 6)
+  expect percent_seen(planted, 1, View(960, 600), 1900, color => color.a > 0.95) >= 80
 }
