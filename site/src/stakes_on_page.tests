@@ -538,6 +538,12 @@ fn Visit.shows_stones(self, foot: Vec2, view: View, least_blue: Int) -> Bool {
   stones.count(stone => @look(foot + view.turn(stone)).b >= least_blue) >= 4
 }
 
+// The afterimage has the outline of an oak that's to come, but none of its brown.
+fn Visit.shows_trunk(self, foot: Vec2, view: View) -> Bool {
+  color = @look(foot + view.turn(vec2(0, -5)))
+  color.r > color.g + 10
+}
+
 test "a new oak behind an old one can be picked out from its first flash, and no sooner" {
   set_time_limit(20m)
   (width, height, young) = each((960, 600, vec2(800, 200)), (390, 844, vec2(750, 250)))
@@ -549,11 +555,14 @@ test "a new oak behind an old one can be picked out from its first flash, and no
   visit.skip_to(82s)
   set_stake(visit.tab, "Oak", young)
   visit.watch(88_500ms, drawn: 1s)
-  expect [older, young].all(foot => visit.shows_stones(foot, view, 240))
+  expect [older, young].all(foot => visit.shows_stones(foot, view, 220))
   visit.watch(91s, drawn: 500ms)
-  expect visit.flags() == 1 and not visit.shows_stones(young, view, 140)
+  expect visit.flags() == 1 and not visit.shows_trunk(young, view)
   for (time, year) in [(98s, "1900"), (115s, "1950")] {
     visit.watch(time, drawn: 500ms)
-    expect visit.year() == year and [older, young].all(foot => visit.shows_stones(foot, view, 140))
+    expect visit.year() == year
+    for foot in [older, young] {
+      expect visit.shows_stones(foot, view, 140) and visit.shows_trunk(foot, view)
+    }
   }
 }

@@ -23,13 +23,16 @@ const bark = srgb(0x6b4a32)
 const dark_leaves = srgb(0x3c7a2c)
 const chalk = srgb(0xf6f1d8)
 
-pub data GreatOak { at: Vec2, life: Life }
+// A tracing is just an oak's stones, and the outer half of its rim.
+pub data GreatOak { at: Vec2, life: Life, is_tracing: Bool = false }
 
-// They're painted from the top of the sheet down, in an order that no later era can change.
+// A younger oak is painted over an older, and those of one age from the top of the sheet down. Then
+// each is traced over them all, so that none is lost in a crowd. No later era can change the order.
 pub fn in_order(oaks: Oaks, view: View) -> List<GreatOak> {
-  oaks.all
+  whole = oaks.all
     .map(oak => GreatOak { at: oak.at(), life: oak.life })
-    .sorted_by(oak => (view.turn(oak.at).y, view.turn(oak.at).x))
+    .sorted_by(oak => (oak.life.born, view.turn(oak.at).y, view.turn(oak.at).x))
+  whole + whole.map(oak => GreatOak { ..oak, is_tracing: true })
 }
 
 fn GreatOak.height(self, year: F32) -> F32 {
@@ -49,17 +52,32 @@ pub fn GreatOak.color_at(self, setting: Setting, point: Vec2) -> Rgba {
   at = vec2(upright.x - lean * upright.y * upright.y, upright.y)
   quirk = hash(@at)
 
-  var brush = Brush { pixel: setting.pixel / height }
-  brush.shadow(at, 0.4)
-  paint_stones(edit brush, upright, min(17 / height, 0.33))
   trunk = segment(at, vec2(0, 0), vec2(0, 0.5)) - 0.075 + at.y * 0.1
   boughs = segment(vec2(abs(at.x), at.y), vec2(0, 0.2), vec2(0.27, 0.46)) - 0.022
-  brush.outline(max(min(trunk, boughs), -at.y), bark * (1.2 - smoothstep(-0.04, 0.04, at.x) * 0.7))
+  wood = max(min(trunk, boughs), -at.y)
+  ring = stone_ring(upright, min(17 / height, 0.33))
 
   leafy = noise(at * 30 + quirk * 50)
-  var crown: F32 = 1
-  for k in 0..clumps { crown = min(crown, from_clump(at, k, quirk).length()) }
-  brush.outline(crown - 0.14 - leafy * 0.03 - min(4 / height, 0.08), chalk)
+  var nearest_clump: F32 = 1
+  for k in 0..clumps {
+    nearest_clump = min(nearest_clump, from_clump(at, k, quirk).length())
+  }
+
+  crown = nearest_clump - 0.14 - leafy * 0.03
+  rim = crown - min(4 / height, 0.08)
+
+  var brush = Brush { pixel: setting.pixel / height }
+  if @is_tracing {
+    // This stays within its own chalk, so an oak that's alone looks no different.
+    brush.fill(max(rim, (-rim - crown) / 2), chalk)
+    brush.outline(max(ring, brush.pixel * 0.8 - wood), chalk)
+    return brush.color
+  }
+
+  brush.shadow(at, 0.4)
+  brush.outline(ring, chalk)
+  brush.outline(wood, bark * (1.2 - smoothstep(-0.04, 0.04, at.x) * 0.7))
+  brush.outline(rim, chalk)
   for k in 0..clumps {
     paint_clump(edit brush, from_clump(at, k, quirk), leafy, setting.cold)
   }
@@ -67,11 +85,15 @@ pub fn GreatOak.color_at(self, setting: Setting, point: Vec2) -> Rgba {
   brush.color
 }
 
-fn paint_stones(edit brush: Brush, at: Vec2, radius: F32) {
+// The distance to the nearest of its stones.
+fn stone_ring(at: Vec2, radius: F32) -> F32 {
+  var nearest: F32 = 1
   for k in 0..stones {
     stone = direction((F32(k) + 0.5) * 6.283 / stones) * vec2(1, 0.42)
-    brush.outline(ellipse(at - stone * radius, vec2(0.16, 0.13) * radius), chalk)
+    nearest = min(nearest, ellipse(at - stone * radius, vec2(0.16, 0.13) * radius))
   }
+
+  nearest
 }
 
 // The clumps spiral in to the middle of the crown, and each `quirk` starts them somewhere else.
