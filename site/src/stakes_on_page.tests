@@ -2,7 +2,7 @@
 // the storm's own bolts fall at 3 s and 20 s.
 import random
 import shading { Vec2, vec2 }
-import test_tabs { BrowserTab, TestColor, css, wait }
+import test_tabs { BoundingBox, BrowserTab, TestColor, css, wait }
 import ./history/land { doorstep, hilltop }
 import ./history/valley { Valley }
 import ./picture/view { View }
@@ -565,4 +565,23 @@ test "a new oak behind an old one can be picked out from its first flash, and no
       expect visit.shows_stones(foot, view, 140) and visit.shows_trunk(foot, view)
     }
   }
+}
+
+test "a town on the ground that settlers wanted is on the map, in gold" {
+  set_time_limit(20m)
+  (seed, at, name) = each(
+    (7, vec2(915, 115), "Sallowmere"),
+    (2, vec2(177, 344), "Rainley"),
+    (20, vec2(858, 129), "Kingsmere"),
+  )
+  tab = open_seed(seed)
+  tab.set_frame_rate(2)
+  wait(1s)
+  set_stake(tab, "Town", at)
+  wait(13s)
+  (x, y) = pixel_of(tab, at)
+  around = BoundingBox { x: x - 30, y: y - 30, width: 60, height: 60 }
+  expect tab.texts(css(".town.yours")) == [name]
+  expect tab.bounding_boxes(css(".town")).filter(box => box.overlaps(around))
+    == [tab.bounding_box(css(".town.yours"))]
 }
