@@ -68,7 +68,7 @@ pub fn GreatOak.color_at(self, setting: Setting, point: Vec2) -> Rgba {
 
   var brush = Brush { pixel: setting.pixel / height }
   if @is_tracing {
-    // This stays within its own chalk, so an oak that's alone looks no different.
+    // This stays within its own chalk, so an oak that's alone looks much the same.
     brush.fill(max(rim, (-rim - crown) / 2), chalk)
     brush.outline(max(ring, brush.pixel * 0.8 - wood), chalk)
     return brush.color
