@@ -1,5 +1,7 @@
 # Reviews
 
+All that the two reviews of 2027-01-08 found has since been mended, or is among the limits in README.md.
+
 ## 2027-01-08, at 0aab947
 
 **Tried.** On the page, in Chromium with a software GPU: setting and pulling up stakes by mouse, finger and keys, and after turning a phone; the edges of the garden, the hill and taken ground; stakes at and beyond the window's edge; a minute of bolts as fast as they fall, with stakes and pulls among them; odd seeds in the address; and long news in four small windows. Without the page: 125,000 years of drawn bolts, stakes and pulls on seed 25, with no panic; 20,000 years of river on each of 400 seeds, which never came under a floor; and 1,400 towns at drawn places, on 39 seeds. No proved rule failed. No real phone, GPU or speaker was tried, and the sound's code was only read.
