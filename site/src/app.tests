@@ -7,9 +7,9 @@ import ./history/valley { Valley }
 import ./history/woods { Tree }
 import ./picture/passersby { bird_quad, boat_progress, has_bird, lantern_progress }
 import ./picture/years { Ring }
+import ./sights { brightness, is_water }
 import ./viewer {
-  apart_from, brightness, is_in_sight, is_water, look, open_seed, open_valley, out_of_ten, run,
-  strike, valley_in,
+  apart_from, is_in_sight, look, open_seed, open_valley, out_of_ten, run, strike, valley_in,
 }
 
 with test_tabs

@@ -5,6 +5,10 @@ import ./history/land { floor_y, place_of }
 import ./rules/places { Across, Along, Place }
 import ./rules/stakes { Stake }
 
+// On seed 1, either kind of stake may be set on these spots, and the river leaves them alone.
+pub const north_spot = vec2(600, 150)
+pub const east_spot = vec2(1450, 600)
+
 pub fn oak_at(x: Along, y: Across) -> Stake { Stake { kind: :oak, place: Place { x, y } } }
 
 pub fn town_at(x: Along, y: Across) -> Stake { Stake { kind: :town, place: Place { x, y } } }

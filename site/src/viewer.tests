@@ -69,8 +69,6 @@ pub fn look(tab: BrowserTab, at: Vec2) -> TestColor {
   tab.color_at(css("canvas"), F64(at.x / 2), F64(at.y / 2))
 }
 
-pub fn brightness(color: TestColor) -> Int { (color.r + color.g + color.b) / 3 }
-
 // The history that the page is showing, which says where to look for things.
 pub fn valley_in(era: Int) -> Valley {
   var valley = Valley(1)
@@ -89,11 +87,6 @@ pub fn out_of_ten(tab: BrowserTab, points: [Vec2], passes: fn(TestColor) -> Bool
   }
 
   count
-}
-
-// The clouds dim everything, so these go mostly by hue.
-pub fn is_water(color: TestColor) -> Bool {
-  color.b > 115 and color.b > color.r + 50 and color.b > color.g + 15
 }
 
 // The points of one course that are well clear of another.

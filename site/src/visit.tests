@@ -102,8 +102,8 @@ pub fn Visit.gold_names(self) -> List<Text> { @tab.texts(css(".town.yours")) }
 pub fn Visit.ring_years(self) -> List<Text> { @tab.texts(css(".ring")) }
 pub fn Visit.flags(self) -> Int { @tab.count(css(".flag")) }
 
-// All the words that lie over the map.
-pub fn Visit.words(self) -> Text { @text_of(".lettering") }
+// All that the caption and the towns' names say.
+pub fn Visit.words(self) -> Text { @tab.texts(css("header, .town")).join("\n") }
 
 pub fn Visit.boxes_of(self, selector: Str) -> List<BoundingBox> {
   if @tab.count(css(selector)) == 0 { [] } else { @tab.bounding_boxes(css(selector)) }

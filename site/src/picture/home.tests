@@ -3,7 +3,8 @@ import ../history/calendar { year_of }
 import ../history/river { River, half_width, step_years }
 import ../history/land { Land }
 import ../history/valley { Valley }
-import ../viewer { is_water, open_seed, run, touch }
+import ../sights { is_water }
+import ../viewer { open_seed, run, touch }
 import ./shapes { segment }
 import ./architecture
 

@@ -2,9 +2,8 @@
 import shading { direction, vec2 }
 import test_tabs { BrowserTab, css, wait }
 import ../history/calendar { year_of }
-import ../viewer {
-  apart_from, brightness, is_water, look, open_valley, out_of_ten, run, strike, valley_in,
-}
+import ../sights { brightness, is_water }
+import ../viewer { apart_from, look, open_valley, out_of_ten, run, strike, valley_in }
 
 with test_tabs
 
