@@ -1,8 +1,11 @@
 import random
+import test_tabs
 import ../history/calendar { year_of }
 import ../history/valley { Valley }
 import ../planter { oak_at }
 import ../rules/places { Place, paces_between }
+import ../sights { near_stones }
+import ../visit { Visit }
 import ./pear
 
 fn still_in(year: F32) -> Setting {
@@ -102,4 +105,39 @@ test "an oak in its first flash is nearly all to be seen, on any side of a grown
   planted.plant(Place { x: 800, y: 250 }, 1)
   planted.plant(Place { x: each(750, 800, 840), y: each(130, 170, 210, 290) }, 6)
   expect percent_seen(planted, 1, View(960, 600), 1900, color => color.a > 0.95) >= 80
+}
+
+// Whether most of the near side of an oak's ring of stones is to be seen. They're whiter than any
+// leaf, and so have more blue.
+fn shows_stones(visit: Visit, foot: Vec2, view: View, least_blue: Int) -> Bool {
+  near_stones.count(stone => visit.look(foot + view.turn(stone)).b >= least_blue) >= 4
+}
+
+// The afterimage has the outline of an oak that's to come, but none of its brown.
+fn shows_trunk(visit: Visit, foot: Vec2, view: View) -> Bool {
+  color = visit.look(foot + view.turn(vec2(0, -5)))
+  color.r > color.g + 10
+}
+
+test "a new oak behind an old one can be picked out from its first flash, and no sooner"
+    with test_tabs {
+  set_time_limit(20m)
+  (width, height, young) = each((960, 600, vec2(800, 200)), (390, 844, vec2(750, 250)))
+  (view, older) = (View(width, height), vec2(800, 250))
+  visit = Visit(width: width, height: height, frame_rate: 2)
+  visit.skip_to(1s)
+  visit.set_stake("Oak", older)
+  visit.skip_to(82s)
+  visit.set_stake("Oak", young)
+  visit.watch(88_500ms, frames: 2)
+  expect [older, young].all(foot => shows_stones(visit, foot, view, 220))
+  visit.watch(91s)
+  expect visit.flags() == 1 and not shows_trunk(visit, young, view)
+  for (time, year) in [(98s, "1900"), (115s, "1950")] {
+    visit.watch(time)
+    expect visit.year() == year
+    for foot in [older, young] {
+      expect shows_stones(visit, foot, view, 140) and shows_trunk(visit, foot, view)
+    }
+  }
 }
