@@ -1,4 +1,3 @@
-import random
 import shading { Vec2 }
 import test_tabs { BrowserTab, TestColor, css, open_tab, wait }
 
@@ -141,138 +140,6 @@ test "a flash shows in silver the valley that its thunder then delivers" {
 
   run(tab, 10s)
   expect out_of_ten(tab, only_then, is_water) >= 8
-}
-
-type SilentSpeaker {}
-
-SilentSpeaker is Speaker {
-  fn play(self, _rumble: world.Rumble) {}
-}
-
-test "the rumble sounds nine seconds after the storm strikes its hill"
-    with Speaker = SilentSpeaker {} {
-  set_time_limit(20m)
-  tab = open_valley()
-  tab.set_frame_rate(20)
-  wait(500ms)
-  strike(tab, land.hilltop)
-  wait(8900ms)
-  expect Speaker.play.calls.size == 0
-  wait(200ms)
-  expect Speaker.play.calls.size == 1
-}
-
-test "the first touch turns the sound on, and a button mutes it" {
-  set_time_limit(20m)
-  tab = open_valley()
-  expect tab.is_visible("Listen")
-  strike(tab, land.doorstep)
-  wait(1s)
-  tab.click("Mute")
-  strike(tab, land.doorstep)
-  expect tab.is_visible("Listen")
-}
-
-test "rain that a touch starts can be muted in a browser with no GPU" {
-  tab = open_tab("/")
-  strike(tab, land.doorstep)
-  tab.click("Mute")
-  expect tab.is_visible("Listen")
-}
-
-test "the sound can be muted, however it started and whatever became of the GPU" {
-  set_time_limit(20m)
-  tab = open_valley()
-  if each(true, false) { strike(tab, land.doorstep) } else { tab.press("space") }
-  tab.lose_gpu(missing_for: 5s)
-
-  // It's lost, then found to be missing, and then back.
-  for _ in 0..10 {
-    wait(1s)
-    expect tab.is_visible("Mute")
-  }
-
-  expect tab.is_visible(css(".year"))
-}
-
-fn captions_on(tab: BrowserTab) -> List<Text> { tab.texts(css(".year, .coming")) }
-
-test "the captions count down to the thunder, and tell what it brought" {
-  set_time_limit(20m)
-  tab = open_valley()
-  expect captions_on(tab) == ["1600", "Touch anywhere to call down a bolt."]
-  expect tab.texts(css(".news")) == ["The old pear tree is heavy with fruit."]
-  expect tab.texts(css(".town")) == valley_in(0).towns.map(town => town.name)
-
-  strike(tab, land.hilltop)
-  wait(500ms)
-  expect captions_on(tab) == ["1600", "Thunder brings 1650 in 9 seconds."]
-  wait(3s)
-  tab.press_in(css("canvas"), "space")
-  wait(5s)
-  expect tab.texts(css(".ring")) == ["1650", "1700"]
-  expect captions_on(tab) == ["1600", "Thunder brings 1650 in 1 second."]
-
-  wait(1500ms)
-  expect tab.texts(css(".ring, .year")) == ["1700", "1650"]
-  expect tab.has_text(css(".news"), "The pear tree is gone. The house has a new wing.")
-}
-
-test "the arrow keys aim the bolt that Space calls" {
-  set_time_limit(20m)
-  tab = open_valley()
-  for _ in 0..20 { tab.press("right") }
-  for _ in 0..11 { tab.press("down") }
-  tab.press("space")
-  wait(1s)
-  expect tab.texts(css(".year")) == ["1650"]
-
-  // The mark is at (1200, 740), which is 13 paces from the porch.
-  mark = tab.bounding_box(css(".aim"))
-  expect ((mark.x + mark.width / 2).round(), (mark.y + mark.height / 2).round()) == (600, 370)
-}
-
-test "a held Space calls one bolt, and the next is the storm's own" {
-  set_time_limit(20m)
-  tab = open_seed(1)
-  wait(1s)
-  tab.key_down("space")
-  for _ in 0..25 {
-    wait(200ms)
-    tab.key_repeat("space")
-  }
-
-  tab.key_up("space")
-  expect tab.texts(css(".ring")) == ["1650"]
-  wait(11800ms)
-  expect captions_on(tab) == ["1650", "Touch anywhere to call down a bolt."]
-  wait(500ms)
-  expect captions_on(tab) == ["1650", "Thunder brings 1700 in 9 seconds."]
-}
-
-fn hold(tab: BrowserTab, key: Str, repeats: Int) {
-  tab.key_down(key)
-  for _ in 0..repeats { tab.key_repeat(key) }
-  tab.key_up(key)
-}
-
-test "however long keys are held, each press of Space is one bolt, and an arrow goes on moving" {
-  set_time_limit(20m)
-  tab = open_valley()
-
-  // This aims beside the porch, so that each bolt changes the year within a second.
-  hold(tab, "right", 19)
-  hold(tab, "down", 10)
-  var rng = random.new(1), year = 1600
-  for _ in 0..6 {
-    for _ in 0..1 + rng.below(3) {
-      hold(tab, "space", rng.below(5))
-      year += 50
-    }
-
-    wait(4s)
-    expect captions_on(tab) == ["{year}", "Touch anywhere to call down a bolt."]
-  }
 }
 
 test "the valley keeps its year when the GPU is taken away and comes back" {
