@@ -1,10 +1,10 @@
-import test_tabs { css, wait }
+import test_tabs { TestColor, wait }
 import ../history/calendar { year_of }
 import ../history/river { River, half_width, step_years }
 import ../history/land { Land }
 import ../history/valley { Valley }
-import ../sights { is_water }
-import ../viewer { open_seed, run, touch }
+import ../sights { brightness, is_golden, is_water, pear_trunk, wing_roof }
+import ../visit { Visit }
 import ./shapes { segment }
 import ./architecture
 
@@ -37,21 +37,6 @@ test "on a phone, seeds 12 and 5 have no water under the wing" {
   }
 
   expect valley.homestead.rooms.any(room => room.part == :wing and room.building.life.goes_on())
-}
-
-test "on a phone, the wing is drawn right of the porch, across the house from the river"
-    with test_tabs {
-  set_time_limit(20m)
-  tab = open_seed(12, width: 390, height: 800)
-  tab.set_frame_rate(2)
-  wait(1s)
-  for _ in 0..4 { touch(tab, doorstep) }
-  run(tab, 17s)
-  expect tab.texts(css(".year")) == ["1800"]
-
-  // These are the wing's two lit windows, and the bend of the river that lies left of the hall.
-  for x in [308.0, 320.0] { expect tab.color_at(css("canvas"), x, 586.0).r > 230 }
-  expect is_water(tab.color_at(css("canvas"), 199.0, 600.0))
 }
 
 // A hall, a wing, a tower, the porch and pear trees. No age makes a room's floor any wider.
@@ -117,4 +102,47 @@ test "windows of every shape show the whole of the house and the pear tree" {
       }
     }
   }
+}
+
+const porch_lamp = vec2(1202, 702)
+
+fn is_grass(color: TestColor) -> Bool { brightness(color) > 85 }
+
+test "the pear tree stands until the thunder comes, and then the house gains a wing"
+    with test_tabs {
+  set_time_limit(20m)
+  visit = Visit.for_drawing()
+  visit.watch(11s)
+  expect visit.look(porch_lamp).r > 240
+  expect not is_grass(visit.look(pear_trunk)) and not is_golden(visit.look(wing_roof))
+  visit.watch(16s)
+  expect is_grass(visit.look(pear_trunk)) and is_golden(visit.look(wing_roof))
+}
+
+test "thunder from the pear tree's side raises the wing only when it gets there" with test_tabs {
+  set_time_limit(20m)
+  visit = Visit.for_drawing()
+  visit.skip_to(1s)
+  visit.touch(vec2(1571, 735))
+
+  // The ring is 117 paces past the porch, and has yet to touch the wing.
+  visit.watch(6s)
+  expect visit.year() == "1650"
+  expect not is_golden(visit.look(wing_roof))
+  visit.watch(8s)
+  expect is_golden(visit.look(wing_roof))
+}
+
+test "on a phone, the wing is drawn right of the porch, across the house from the river"
+    with test_tabs {
+  set_time_limit(20m)
+  visit = Visit(seed: 12, width: 390, height: 800, frame_rate: 2)
+  wait(1s)
+  for _ in 0..4 { visit.touch(doorstep) }
+  visit.watch(18s)
+  expect visit.year() == "1800"
+
+  // These are the wing's two lit windows, and the bend of the river that lies left of the hall.
+  for x in [308.0, 320.0] { expect visit.look_at_pixel(x, 586.0).r > 230 }
+  expect is_water(visit.look_at_pixel(199.0, 600.0))
 }

@@ -1,22 +1,49 @@
+// The flash, and what reduced motion does to it and to the thunder.
 import shading { rgb, rgba, srgb }
-import test_tabs { BrowserTab, TestColor, wait }
-import ../viewer { look, open_valley, run, strike }
+import test_tabs { TestColor, wait }
+import ../sights { apart_from, brightness, is_water, out_of_ten, pear_trunk, valley_in }
+import ../visit { Visit }
 import ./years { Ring }
 
 with test_tabs
 
+// The plate is exposed in the frame of the strike, which comes with the touch and has to be drawn.
+fn watch_flash(visit: Visit, at: Vec2) {
+  visit.tab.set_gpu_drawing(true)
+  visit.touch(at)
+  wait(visit.frame)
+}
+
+fn is_silver(color: TestColor) -> Bool {
+  0 <= color.g - color.r <= 12 and 0 <= color.b - color.g <= 20
+}
+
+test "a flash shows in silver the valley that its thunder then delivers" {
+  set_time_limit(20m)
+  (before, after) = (valley_in(0).river.course, valley_in(1).river.course)
+  only_then = apart_from(apart_from(after, before), valley_in(2).river.course)
+  visit = Visit.for_drawing()
+  visit.skip_to(1s)
+  watch_flash(visit, vec2(800, 900))
+  expect brightness(visit.look(vec2(800, 900))) > 250
+  expect out_of_ten(visit, before, is_silver) >= 9
+  expect out_of_ten(visit, only_then, color => brightness(color) > 190) >= 8
+  expect brightness(visit.look(pear_trunk)) > 100
+
+  // The afterimage outlines a wing that the house hasn't got yet.
+  visit.watch(4s)
+  wall = List.filled_by(25, k => brightness(visit.look(vec2(995 + F32(k) * 2, 718))))
+  expect wall.count(level => level > wall[0] + 60) >= 2
+
+  visit.watch(14s)
+  expect out_of_ten(visit, only_then, is_water) >= 8
+}
+
 // The middles of pixels, all over the valley.
 const spots = List.filled_by(240, k => vec2(F32(41 + k % 20 * 80), F32(61 + k / 20 * 80)))
 
-// The plate is exposed in the frame of the strike, so that frame has to be drawn.
-fn strike_in_sight(tab: BrowserTab, at: Vec2) {
-  tab.set_gpu_drawing(true)
-  strike(tab, at)
-  wait(500ms)
-}
-
-fn light_at(tab: BrowserTab, at: Vec2) -> Rgb {
-  color = look(tab, at)
+fn light_at(visit: Visit, at: Vec2) -> Rgb {
+  color = visit.look(at)
   srgb(u32(color.r * 0x10000 + color.g * 0x100 + color.b)) * (1 / vignette(at / extent, at))
 }
 
@@ -30,10 +57,10 @@ fn silvered(seen: Rgb, at: Vec2, time: F32) -> F32 {
 }
 
 // `time` is the seconds since the page opened, which say where the clouds and the rain are.
-fn percent_alike(tab: BrowserTab, flashed: [F32], time: F32) -> Int {
+fn percent_alike(visit: Visit, flashed: [F32], time: F32) -> Int {
   var alike = 0
   for k, at in spots {
-    if (silvered(light_at(tab, at), at, time) - flashed[k]).abs() < 0.015 { alike += 1 }
+    if (silvered(light_at(visit, at), at, time) - flashed[k]).abs() < 0.015 { alike += 1 }
   }
 
   alike * 100 / spots.size
@@ -41,50 +68,51 @@ fn percent_alike(tab: BrowserTab, flashed: [F32], time: F32) -> Int {
 
 test "a flash over banded land shows, spot for spot, what its thunder leaves" {
   set_time_limit(20m)
-  tab = open_valley()
-  strike(tab, vec2(301, 601))
+  visit = Visit.for_drawing()
+  visit.skip_to(1s)
+  visit.touch(vec2(301, 601))
   wait(2s)
-  strike(tab, vec2(1301, 301))
+  visit.touch(vec2(1301, 301))
   wait(2s)
-  strike_in_sight(tab, vec2(801, 1))
+  watch_flash(visit, vec2(801, 1))
   rings = [
     Ring { center: vec2(801, 1), radius: 50 },
     Ring { center: vec2(1301, 301), radius: 250 },
     Ring { center: vec2(301, 601), radius: 450 },
   ]
 
-  flashed = spots.map(at => (light_at(tab, at) - thunder.light_at(rings, View(800, 500), at)).g)
+  flashed = spots.map(at => (light_at(visit, at) - thunder.light_at(rings, View(800, 500), at)).g)
 
   // Some spots are on things that move, such as swaying trees, water, birds and the bolt.
-  run(tab, 14500ms)
-  expect percent_alike(tab, flashed, 20) >= 85
+  visit.watch(20s)
+  expect percent_alike(visit, flashed, 20) >= 85
 
   // The era after that doesn't pass for it.
-  strike(tab, vec2(801, 1))
-  run(tab, 15s)
-  expect percent_alike(tab, flashed, 35) <= 25
+  visit.touch(vec2(801, 1))
+  visit.watch(35s)
+  expect percent_alike(visit, flashed, 35) <= 25
 }
 
 // How much a strike changes the picture, in all.
-fn jolt_of_flash(tab: BrowserTab) -> F32 {
+fn jolt_of_flash(visit: Visit) -> F32 {
   few = List.filled_by(34, k => spots[k * 7])
-  before = few.map(at => light_at(tab, at).g)
-  strike_in_sight(tab, vec2(3, 3))
+  before = few.map(at => light_at(visit, at).g)
+  watch_flash(visit, vec2(3, 3))
   var jolt: F32 = 0
-  for k, at in few { jolt += (light_at(tab, at).g - before[k]).abs() }
+  for k, at in few { jolt += (light_at(visit, at).g - before[k]).abs() }
   jolt
 }
 
 test "flashes are dimmer as soon as the device asks for reduced motion" {
   set_time_limit(20m)
-  tab = open_valley()
-  run(tab, 500ms)
-  full = jolt_of_flash(tab)
-  full_bolt = light_at(tab, vec2(3, 3)).g
-  run(tab, 3s)
-  tab.set_reduced_motion(true)
-  expect 0.25 < jolt_of_flash(tab) / full < 0.45
-  expect light_at(tab, vec2(3, 3)).g < full_bolt * 0.7
+  visit = Visit.for_drawing()
+  visit.watch(1500ms)
+  full = jolt_of_flash(visit)
+  full_bolt = light_at(visit, vec2(3, 3)).g
+  visit.watch(5s)
+  visit.tab.set_reduced_motion(true)
+  expect 0.25 < jolt_of_flash(visit) / full < 0.45
+  expect light_at(visit, vec2(3, 3)).g < full_bolt * 0.7
 }
 
 // A patch of pixels, from its top left.
@@ -94,16 +122,17 @@ fn patch(corner: Vec2, columns: Int, rows: Int) -> List<Vec2> {
 
 // The light of each patch two seconds after a strike, less the ring's own.
 fn patches_after(center: Vec2, patches: [List<Vec2>], is_gentle: Bool) -> List<List<F32>> {
-  tab = open_valley()
-  tab.set_reduced_motion(is_gentle)
-  strike(tab, center)
-  run(tab, 2s)
+  visit = Visit.for_drawing()
+  visit.skip_to(1s)
+  visit.tab.set_reduced_motion(is_gentle)
+  visit.touch(center)
+  visit.watch(3s)
   rings = [Ring { center, radius: 200 }]
   lights = patches.map(points => {
-    points.map(at => (light_at(tab, at) - thunder.light_at(rings, View(800, 500), at)).g)
+    points.map(at => (light_at(visit, at) - thunder.light_at(rings, View(800, 500), at)).g)
   })
 
-  tab.close()
+  visit.tab.close()
   lights
 }
 
