@@ -1,7 +1,7 @@
-// Choosing and setting a stake on the page, and what the caption says of it.
+// Choosing and setting a stake on the page: the buttons, their keys, and the caption's advice.
 import shading { vec2 }
-import test_tabs { css, wait }
-import ./history/land { doorstep }
+import test_tabs { BoundingBox, css, wait }
+import ./history/land { doorstep, hilltop }
 import ./visit { Visit }
 
 with test_tabs
@@ -143,8 +143,42 @@ test "the lines about flags stay for three seconds, or until another or a change
   expect visit.chosen() == ["Oak"] and visit.advice() == oak_advice
 }
 
-test "the map's description tells how to pull up a stake" {
+// The box in which the house and the pear tree are drawn, when they're at their largest.
+fn home_box(visit: Visit) -> BoundingBox {
+  view = visit.view()
+  (top_left, size) = if view.is_tall {
+    (vec2(-170, -215), vec2(350, 240))
+  } else {
+    (vec2(-225, -215), vec2(405, 255))
+  }
+
+  (left, top) = visit.pixel_of(doorstep + view.turn(top_left))
+  BoundingBox { x: left, y: top, width: F64(size.x / view.pixel), height: F64(size.y / view.pixel) }
+}
+
+test "on a phone, the buttons are clear of the house, and nothing is under the caption" {
   set_time_limit(20m)
-  description = Visit().tab.attribute(css("canvas"), "aria-label") else panic("it has one")
-  expect description.contains("pull it up") and description.contains("touch the flag")
+  visit = Visit()
+  wait(200ms)
+  visit.set_stake("Town", vec2(1450, 600))
+  visit.set_stake("Town", vec2(530, 850))
+  visit.touch(vec2(1000, 700))
+  wait(5s)
+  visit.touch(hilltop)
+  visit.tab.click("Oak")
+  for (width, height) in [(320, 480), (320, 568), (390, 800), (480, 320), (568, 320), (960, 600)] {
+    visit.tab.resize(width, height)
+    wait(200ms)
+    (buttons, caption) = (visit.boxes_of("button"), visit.tab.bounding_box(css("header")))
+    expect buttons.size == 3 and visit.gold_names().size == 2
+    for k, button in buttons {
+      expect button.x >= 0 and button.x + button.width <= F64(width) and button.y >= 0
+      expect not button.overlaps(caption) and not button.overlaps(home_box(visit))
+      expect not buttons[..k].any(other => other.overlaps(button))
+    }
+
+    if width > height { expect not caption.overlaps(home_box(visit)) }
+
+    expect not visit.boxes_of(".town").any(name => name.overlaps(caption))
+  }
 }

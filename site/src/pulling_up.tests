@@ -1,6 +1,6 @@
 // Pulling up a stake on the page.
 import shading { vec2 }
-import test_tabs { wait }
+import test_tabs { css, wait }
 import ./history/land { hilltop }
 import ./planter { east_spot, north_spot }
 import ./sights { shows_oak, sight_of }
@@ -192,4 +192,10 @@ test "a touch beyond the valley's edge is measured from where it lands" {
   expect visit.flags() == if is_pulled_up { 0 } else { 1 }
   wait(200ms)
   expect visit.ring_years().is_empty() == is_pulled_up
+}
+
+test "the map's description tells how to pull up a stake" {
+  set_time_limit(20m)
+  description = Visit().tab.attribute(css("canvas"), "aria-label") else panic("it has one")
+  expect description.contains("pull it up") and description.contains("touch the flag")
 }

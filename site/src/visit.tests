@@ -1,6 +1,7 @@
 // A visit to the page, by which every test opens it, touches it and reads it. Places are in paces,
 // whatever the window's shape, and times count from the page's opening. Left alone, the storm
 // strikes its hill at 3 s, and every 17 s after that.
+import random { Rng }
 import shading { Vec2 }
 import test_tabs { BoundingBox, BrowserTab, TestColor, css, open_blank_tab, wait }
 import ./picture/view { View }
@@ -46,9 +47,20 @@ pub fn Visit.watch(self, time: Duration, frames: Int = 1) {
 
 pub fn Visit.window(self) -> BoundingBox { @tab.bounding_box(css("canvas")) }
 
+// Gives the window any shape, from a small phone's to a desk's.
+pub fn Visit.reshape(self, edit rng: Rng) {
+  @tab.resize(300 + rng.below(1300), 300 + rng.below(1000))
+}
+
+pub fn Visit.view(self) -> View { view_of(@window()) }
+
+fn view_of(window: BoundingBox) -> View {
+  View(window.width.to_int_clamped(), window.height.to_int_clamped())
+}
+
 pub fn Visit.pixel_of(self, at: Vec2) -> (F64, F64) {
   window = @window()
-  view = View(window.width.to_int_clamped(), window.height.to_int_clamped())
+  view = view_of(window)
   (offset, size) = ((view.turn(at) - view.camera.top_left).to_f64(), view.camera.size.to_f64())
   (offset.x * window.width / size.x, offset.y * window.height / size.y)
 }
