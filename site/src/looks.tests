@@ -1,6 +1,5 @@
-// How a valley looks in one era, for tests that compare two histories. Whatever can be painted
-// without a GPU is painted by the picture's own code, so this misses nothing that the painter
-// reads.
+// How a valley looks in one era, for tests that have no page. Whatever can be painted without a GPU
+// is painted by the picture's own code, so this misses nothing that the painter reads.
 import shading { Quad, Rgba, Vec2, vec2 }
 import ./history/calendar { era_years, year_of }
 import ./history/lanes { Lane }
@@ -15,6 +14,11 @@ import ./picture/home { pieces_of }
 import ./picture/setting { Setting }
 import ./picture/view { View }
 import ./picture/years { Period }
+
+// A moment of a year in which nothing stirs, at a pace to a pixel.
+pub fn still_in(year: F32, foot: Vec2 = vec2(0, 0), cold: F32 = 0) -> Setting {
+  Setting { foot, pixel: 1, time: 0, year, cold, tremor: 0 }
+}
 
 // One thing's outline, and its colors at a grid of points.
 data Sketch { quad: Quad, colors: List<Rgba> }
@@ -34,7 +38,7 @@ fn sketch(quad: Quad, side: Int, color_at: fn(Vec2) -> Rgba) -> Sketch? {
 // These are in the order that they're painted, since that shows wherever two overlap.
 fn sketches_of(valley: Valley, year: F32) -> List<Sketch> {
   (view, cold) = (View(1600, 1000), valley.land.cold(year))
-  still = Setting { foot: vec2(0, 0), pixel: 1, time: 0, year, cold, tremor: 0 }
+  still = still_in(year, cold: cold)
   fields = farmland.in_order(valley.fields).filter_map(field => {
     sketch(
       farmland.quad(field, view, _ => Period { first: year, last: year }),
@@ -44,7 +48,7 @@ fn sketches_of(valley: Valley, year: F32) -> List<Sketch> {
   })
 
   standing = figures_of(valley, view).filter_map(figure => {
-    setting = Setting { ..still, foot: figure.at() }
+    setting = still_in(year, foot: figure.at(), cold: cold)
     sketch(figure.quad(setting), 5, at => figure.color_at(setting, at))
   })
 

@@ -1,7 +1,6 @@
 import random
-import ../looks { expect_same_look }
+import ../looks { expect_same_look, still_in }
 import ../picture/buildings
-import ../picture/setting { Setting }
 import ../planter { drawn_place, oak_at }
 import ../rules/stakes { Stake }
 import ./houses { Building }
@@ -10,8 +9,7 @@ import ./valley { Valley }
 
 // Whether the painter draws anything of a building or its ruin.
 fn is_drawn(building: Building, year: F32) -> Bool {
-  setting = Setting { foot: building.at, pixel: 1, time: 0, year, cold: 0, tremor: 0 }
-  buildings.quad(building, setting).across.x > 0
+  buildings.quad(building, still_in(year, foot: building.at)).across.x > 0
 }
 
 // Where the trees, buildings and ruins of the latest era stand, apart from the viewer's oaks.

@@ -1,12 +1,13 @@
 import shading { vec2 }
-import ./home { pieces_of }
 import ../history/calendar
+import ../looks { still_in }
+import ./home { pieces_of }
 
 // A thing is painted in the year of one point of the valley. If it stood anywhere else, a ring
 // could age it without touching it.
 fn expect_standing_on(at: Vec2, view: View, year: F32, quad_of: fn(Setting) -> Quad) {
   foot = view.turn(at)
-  quad = quad_of(Setting { foot, pixel: 1, time: 0, year, cold: 0, tremor: 0 })
+  quad = quad_of(still_in(year, foot: foot))
   if quad.across.x == 0 { return }
 
   // A figure's quad leaves room below its foot for a shadow.

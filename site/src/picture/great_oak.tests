@@ -2,15 +2,12 @@ import random
 import test_tabs
 import ../history/calendar { year_of }
 import ../history/valley { Valley }
+import ../looks { still_in }
 import ../planter { oak_at }
 import ../rules/places { Place, paces_between }
 import ../sights { near_stones }
 import ../visit { Visit }
 import ./pear
-
-fn still_in(year: F32) -> Setting {
-  Setting { foot: vec2(0, 0), pixel: 1, time: 0, year, cold: 0, tremor: 0 }
-}
 
 // How many paces above its foot the highest paint is. Nothing is painted outside a figure's quad.
 fn top_of(quad: Quad, color_at: fn(Vec2) -> Rgba) -> Int {
@@ -46,7 +43,7 @@ test "an oak tops any wild tree in its first flash, and is the pear tree's size 
 fn painted(planted: Oaks, view: View, year: F32, points: [Vec2]) -> List<Rgba> {
   var colors = List.filled(points.size, shading.transparent)
   for oak in in_order(planted, view) {
-    setting = Setting { ..still_in(year), foot: view.turn(oak.at) }
+    setting = still_in(year, foot: view.turn(oak.at))
     quad = oak.quad(setting)
     for k, at in points {
       if abs(at.x - quad.center.x) >= quad.across.x or abs(at.y - quad.center.y) >= quad.down.y {

@@ -3,6 +3,7 @@ import ../history/calendar { year_of }
 import ../history/river { River, half_width, step_years }
 import ../history/land { Land }
 import ../history/valley { Valley }
+import ../looks { still_in }
 import ../sights { brightness, is_golden, is_water, pear_trunk, wing_roof }
 import ../visit { Visit }
 import ./shapes { segment }
@@ -86,16 +87,7 @@ test "windows of every shape show the whole of the house and the pear tree" {
   ] {
     view = View(width, height)
     for piece in pieces {
-      setting = Setting {
-        foot: view.turn(piece.at(view)),
-        pixel: 1,
-        time: 0,
-        year: 1700,
-        cold: 0,
-        tremor: 0,
-      }
-
-      quad = piece.quad(setting)
+      quad = piece.quad(still_in(1700, foot: view.turn(piece.at(view))))
       for corner in [quad.center - quad.across - quad.down, quad.center + quad.across + quad.down] {
         uv = view.uv_of(view.turn(corner))
         expect 0 <= uv.x <= 1 and 0 <= uv.y <= 1
