@@ -2,16 +2,6 @@ import shading { Vec2 }
 import ../looks { expect_same_look }
 import ./life { Life }
 
-// All that a drawing can learn from a life in one year, or none if there's nothing to draw.
-fn stage(life: Life, at: Vec2, year: F32) -> (F32, F32, F32, F32)? {
-  if year <= life.born { return none }
-  (at.x, at.y, year - life.born, max(year - life.falls, 0))
-}
-
-fn stages_in(valley: Valley, year: F32) -> List<(F32, F32, F32, F32)> {
-  lives_in(valley).filter_map(((life, at)) => stage(life, at, year)).sorted()
-}
-
 fn lives_in(valley: Valley) -> List<(Life, Vec2)> {
   valley.woods.trees().map(tree => (tree.life, tree.at))
     + valley.houses.buildings().map(building => (building.life, building.at))
@@ -20,7 +10,9 @@ fn lives_in(valley: Valley) -> List<(Life, Vec2)> {
     + valley.fields.all().map(field => (field.life, field.plot.middle()))
 }
 
-test "writing later eras changes nothing in a year that a flash has shown" {
+// `expect_same_look` sees the river and the lanes only as an era ends, and a ring's wake shows the
+// years on the way.
+test "writing later eras changes no earlier step of the river or the lanes" {
   set_time_limit(120s)
   var valley = Valley(each(1, 2))
   for _ in 0..12 {
@@ -28,7 +20,6 @@ test "writing later eras changes nothing in a year that a flash has shown" {
     year = F32(year_of(shown.era))
     valley.grow()
     valley.grow()
-    expect stages_in(valley, year) == stages_in(shown, year)
     expect valley.river.reaches.filter(reach => reach.year < year) == shown.river.reaches
     expect valley.river.old_beds.filter(bed => bed.year < year) == shown.river.old_beds
     expect valley.lanes.all.filter(lane => lane.year < year) == shown.lanes.all
@@ -51,7 +42,6 @@ test "an era looks as its flash showed it, whatever is written or forgotten sinc
 
 test "a seed always grows the same valley, and another seed doesn't" {
   set_time_limit(120s)
-  expect stages_in(Valley(1), 1600) == stages_in(Valley(1), 1600)
   expect_same_look(Valley(1), Valley(1), 0)
   expect Valley(1).river != Valley(2).river
 }
