@@ -1,5 +1,7 @@
+import random
 import shading { Vec2 }
 import ../looks { expect_same_look }
+import ../planter { drawn_place }
 import ./life { Life }
 
 fn lives_in(valley: Valley) -> List<(Life, Vec2)> {
@@ -152,6 +154,7 @@ test "seed 10 never has two towns of one name" {
 fn fingerprint(valley: Valley) -> u64 {
   numbers = lives_in(valley).flat_map(((life, at)) => [life.born, life.falls, at.x, at.y])
     + valley.woods.trees().flat_map(tree => [tree.height, tree.leaves.g])
+    + valley.oaks.all.flat_map(oak => [oak.life.born, oak.life.falls, oak.at().x, oak.at().y])
     + valley.river.course.flat_map(at => [at.x, at.y])
     + valley.lanes.all.flat_map(lane => [lane.from.x, lane.to.y, lane.new_width])
     + valley.towns.flat_map(town => town.name.bytes.map(letter => F32(letter)))
@@ -166,5 +169,18 @@ test "with no stakes, a seed has the history that it always had" {
   (seed, expected) = each((1, 612_642_481), (5, 399_656_608), (10, 987_578_325))
   var valley = Valley(u32(seed))
   for _ in 0..40 { valley.grow() }
+  expect fingerprint(valley) % 1_000_000_000 == u64(expected)
+}
+
+// These were taken when settlers had first been made to keep away from your towns.
+test "with stakes, too, a seed has the history that it always had" {
+  set_time_limit(120s)
+  (seed, expected) = each((1, 792_196_489), (5, 729_208_124), (10, 32_427_944))
+  var valley = Valley(u32(seed)), rng = random.new(seed)
+  for era in 0..40 {
+    stake = Stake { kind: if era % 4 == 0 { :town } else { :oak }, place: drawn_place(edit rng) }
+    valley.grow(stakes: [stake])
+  }
+
   expect fingerprint(valley) % 1_000_000_000 == u64(expected)
 }
