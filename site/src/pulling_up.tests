@@ -199,3 +199,18 @@ test "the map's description tells how to pull up a stake" {
   description = Visit().tab.attribute(css("canvas"), "aria-label") else panic("it has one")
   expect description.contains("pull it up") and description.contains("touch the flag")
 }
+
+test "a right click pulls up a stake and calls no bolt, and a second calls one" {
+  set_time_limit(20m)
+  visit = Visit()
+  visit.skip_to(1s)
+  visit.set_stake("Oak", north_spot)
+  visit.point_at(north_spot)
+  visit.tab.right_click(css("canvas"))
+  wait(500ms)
+  expect visit.flags() == 0 and visit.coming() == "Touch anywhere to call down a bolt."
+  visit.point_at(north_spot)
+  visit.tab.right_click(css("canvas"))
+  wait(100ms)
+  expect visit.coming() == "Thunder brings 1650 in 9 seconds."
+}

@@ -117,3 +117,16 @@ test "in any window and storm, and whatever the caption says, every name can be 
 
   expect most >= 6
 }
+
+test "when the caption covers the whole window, names lie over it, whole and apart" with test_tabs {
+  set_time_limit(20m)
+  visit = Visit(width: 120, height: 120)
+  visit.skip_to(1s)
+  caption = visit.boxes_of("header")[0]
+  expect caption.x <= 0 and caption.x + caption.width >= 120
+  expect caption.y <= 0 and caption.y + caption.height >= 120
+  expect visit.names() == ["Hazelfield", "Hazelley", "Sallowmere"]
+  expect_names_inside(visit)
+  names = visit.boxes_of(".town")
+  for k, name in names { expect not names[..k].any(other => other.overlaps(name)) }
+}
