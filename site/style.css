@@ -50,7 +50,7 @@ button.sound { min-width: 5.4rem; }
 button:hover { background: var(--night); }
 button[aria-pressed="true"] { color: var(--night); background: var(--paper); }
 
-.notice { position: fixed; inset: 45% 1rem auto; text-align: center; }
+.no-gpu { position: fixed; inset: 45% 1rem auto; text-align: center; }
 
 /* The lettering lies over the map, and lets touches through to it. It's over the buttons and the
    aim too, so that they can't hide a flag. */
@@ -70,7 +70,7 @@ button[aria-pressed="true"] { color: var(--night); background: var(--paper); }
 
 .town, .ring { position: absolute; white-space: nowrap; }
 
-/* names.stet gives each name its place. */
+/* lettering/names.stet gives each name its place. */
 .town {
   padding: 0 0.5em;
   font-size: clamp(0.7rem, 1.9vmin, 1.1rem);
@@ -89,7 +89,7 @@ button[aria-pressed="true"] { color: var(--night); background: var(--paper); }
     0 0 3px var(--night);
 }
 
-/* captions.stet gives each ring's year its size. */
+/* lettering/ring_years.stet gives each ring's year its size. */
 .ring {
   text-align: center;
   color: var(--night);
@@ -115,9 +115,10 @@ button[aria-pressed="true"] { color: var(--night); background: var(--paper); }
 .flag.for-town { --cloth: var(--gold); }
 .flag path { fill: var(--cloth); }
 
-/* Once its bolt has fallen, the solid pennant becomes a hollow square, which needs more room. */
+/* Once its bolt has fallen, the solid pennant becomes a hollow square, which needs more room.
+   lettering/flags.stet sets --flag-size, and turns a flag that's that near the window's edge. */
 .flag.answered { --pole: 17%; }
-.flag.answered svg { width: clamp(17px, 3.4vmin, 29px); }
+.flag.answered svg { width: clamp(17px, 3.4vmin, var(--flag-size)); }
 .flag.answered path { fill: var(--night); stroke: var(--cloth); }
 
 /* The place that Space will strike. */

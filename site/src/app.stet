@@ -4,10 +4,11 @@ import gpu
 import graphics
 import shading { Vec2, vec2 }
 import widgets/shortcuts
-import ./captions { Aim, Captions, Lettering }
 import ./choices { Notice, StakeButtons, advice }
 import ./history/land { place_of, point_of, spot_of }
-import ./names { rect_of, watch }
+import ./lettering/labels { Labels, Lettering }
+import ./lettering/measure { rect_of, watch }
+import ./lettering/viewport { Viewport }
 import ./picture/painter { Painter }
 import ./picture/view { View }
 import ./rules/layout { Rect }
@@ -58,8 +59,7 @@ fn step_aloud(edit world: World, ms: Size) {
 view Page(seed: u32? = none) at "/" {
   var world = World(seed else u32(Random.below(100_000)))
   var screen: HTMLCanvasElement? = none
-  var sheet = View(1600, 1000)
-  var window_size = vec2(1600, 1000)
+  var viewport = Viewport { view: View(1600, 1000), size: vec2(1600, 1000) }
   var buttons = Rect {}
 
   // Space strikes the hill until an arrow key has been pressed.
@@ -101,7 +101,7 @@ view Page(seed: u32? = none) at "/" {
 
   fn touch(event: PointerEvent) {
     uv = vec2(F32(event.x / max(event.width, 1.0)), F32(event.y / max(event.height, 1.0)))
-    act_on(@sheet.point_at(uv))
+    act_on(@viewport.view.point_at(uv))
   }
 
   fn act_on_aim() {
@@ -109,7 +109,7 @@ view Page(seed: u32? = none) at "/" {
     act_on(point_of(@aim else hill))
   }
 
-  fn move_aim(way: Vec2) { @aim = @sheet.nudge(@aim else hill, way * aim_step) }
+  fn move_aim(way: Vec2) { @aim = @viewport.view.nudge(@aim else hill, way * aim_step) }
 
   fn watch_buttons(element: HTMLElement) {
     watch(ResizeObserver(_ => @buttons = rect_of(element)), element)
@@ -126,10 +126,13 @@ view Page(seed: u32? = none) at "/" {
       step_aloud(edit @world, (now - last_frame).clamp(0, longest_frame_ms))
       last_frame = now
       graphics.resize_to_display(canvas)
-      @sheet = View(canvas.width, canvas.height)
-      @window_size = vec2(F32(canvas.client_width), F32(canvas.client_height))
+      @viewport = Viewport {
+        view: View(canvas.width, canvas.height),
+        size: vec2(F32(canvas.client_width), F32(canvas.client_height)),
+      }
+
       painter.is_gentle = reduced_motion.matches
-      painter.paint(canvas, @sheet, @world)
+      painter.paint(canvas, @viewport.view, @world)
     }
   }
 
@@ -160,13 +163,13 @@ view Page(seed: u32? = none) at "/" {
     ></canvas>
     if @has_gpu == true {
       <Lettering
-        captions={Captions(@world, @sheet, @window_size)}
+        labels={Labels(@world, @viewport)}
         advice={advice(@choice, @notice, not @world.stakes.is_empty())}
         is_staking={@choice is not none}
         buttons={@buttons}
       />
     }
-    if @aim is some(aim) { <Aim place={aim} view={@sheet}/> }
+    if @aim is some(aim) { <Aim place={aim} view={@viewport.view}/> }
 
     // The arrows and Space go to whatever has the focus, so the buttons hand it back. Someone who
     // has tabbed to the sound's button keeps their place.
@@ -190,6 +193,13 @@ view Page(seed: u32? = none) at "/" {
         if sound.is_on { "Mute" } else { "Listen" }
       </button>
     </div>
-    if @has_gpu == false { <p class="notice">"This page needs WebGPU."</p> }
+    if @has_gpu == false { <p class="no-gpu">"This page needs WebGPU."</p> }
   </main>
+}
+
+// Marks the place that Space will strike.
+view Aim(place: Place, view: View) {
+  at = view.uv_of(point_of(place)) * 100
+
+  <span class="aim" style.left="{at.x}%" style.top="{at.y}%"></span>
 }

@@ -2,10 +2,11 @@
 // afresh in each frame when each line was told.
 import random { Rng }
 import shading { Vec2, vec2 }
-import ./captions { Captions }
 import ./history/calendar { year_of }
 import ./history/land { doorstep, place_of, point_of }
 import ./history/valley { Valley }
+import ./lettering/labels { Labels }
+import ./lettering/viewport { Viewport }
 import ./picture/home { Piece }
 import ./picture/view { View }
 import ./planter { drawn_place }
@@ -167,8 +168,8 @@ fn Record.watch(edit self, edit world: World, edit rng: Rng, ms: Int) {
 
     era = world.storm.era_at(porch)
     for (width, height) in [(960, 600), (390, 800)] {
-      view = View(width, height)
-      expect Captions(world, view, vec2(F32(width), F32(height))).news == @news(era, view)
+      viewport = Viewport { view: View(width, height), size: vec2(F32(width), F32(height)) }
+      expect Labels(world, viewport).report.news == @news(era, viewport.view)
     }
 
     if era == 0 { continue }

@@ -24,3 +24,9 @@ test "the captions count down to the thunder, and tell what it brought" with tes
   expect visit.year() == "1650" and visit.ring_years() == ["1700"]
   expect visit.news().contains("The pear tree is gone. The house has a new wing.")
 }
+
+test "a line that follows a dated one has its year too" {
+  lines = [(2, "Home."), (2, "Town."), (1, "Late."), (2, "Town."), (2, "Winter.")]
+  expect dated(lines.map(((era, text)) => Line { text, era, subject: porch }), 2)
+    == ["Home.", "Town.", "1650: Late.", "1700: Town.", "1700: Winter."]
+}

@@ -130,3 +130,28 @@ test "when the caption covers the whole window, names lie over it, whole and apa
   names = visit.boxes_of(".town")
   for k, name in names { expect not names[..k].any(other => other.overlaps(name)) }
 }
+
+fn names_after(edit world: World, ms: Size) -> List<Text> {
+  _ = world.step(ms)
+  names_of(world, View(960, 600)).map(name => name.text)
+}
+
+// Each bolt is over a second from any town, and its thunder has crossed them all before the next.
+test "for its first second, a flash names the towns of its own year" {
+  set_time_limit(120s)
+  var world = World(5), present = names_after(edit world, 0), gained = 0, lost = 0
+  for era in 1..=20 {
+    world.call_bolt(Place { x: 800, y: 0 })
+    flashed = names_after(edit world, 0)
+    living = world.valley.towns.filter(town => town.is_lived_in(F32(year_of(era))))
+    expect flashed == living.map(town => town.name)
+    expect names_after(edit world, 999) == flashed
+    expect names_after(edit world, 1) == present
+    expect names_after(edit world, 14_000) == flashed
+    gained += flashed.count(name => not present.has(name))
+    lost += present.count(name => not flashed.has(name))
+    present = flashed
+  }
+
+  expect gained > 0 and lost > 0
+}

@@ -2,6 +2,8 @@ import random
 import shading { Vec2, vec2 }
 import test_tabs { BoundingBox, css, wait }
 import ../history/land { hilltop }
+import ../picture/view { View }
+import ../rules/places { Place, hill }
 import ../visit { Visit }
 
 fn expect_years_apart(visit: Visit) {
@@ -53,5 +55,20 @@ test "in any window and storm, no years overlap, and the awaited ring has its ow
     expect_years_apart(visit)
     coming = visit.coming() else panic("nothing is chosen")
     expect visit.ring_years().any(year => coming.contains("brings {year} "))
+  }
+}
+
+// The second bolt falls 400 ms after the first and about 40 paces ahead of it, so the two rings
+// come in within a few paces of each other.
+test "of two rings that are neck and neck, the one that brings its year first has the label" {
+  set_time_limit(120s)
+  var storm = Storm()
+  expect storm.strike(hill)
+  _ = storm.roll(400)
+  expect storm.strike(Place { x: each(432..=438), y: each(317..=322) })
+  while storm.awaited() is some(next) {
+    years = ring_years_of(storm, Viewport { view: View(960, 600), size: vec2(960, 600) })
+    expect years.map(year => year.text) == ["{year_of(next.era)}"]
+    _ = storm.roll(17)
   }
 }

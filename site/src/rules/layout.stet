@@ -1,6 +1,7 @@
 // Where the towns' names go, so that each can be read. Lengths are in whole CSS pixels, and a name
 // that has nothing in its way is `drop` below its town.
 
+// Whole pixels keep the layout exact, so that it can be proved.
 pub data Rect { left: Int = 0, top: Int = 0, width: Int = 0, height: Int = 0 }
 
 // Two that only touch are apart.
