@@ -1,10 +1,9 @@
 // How a valley looks in one era, for tests that have no page. Whatever can be painted without a GPU
 // is painted by the picture's own code, so this misses nothing that the painter reads.
 import shading { Quad, Rgba, Vec2, vec2 }
-import ./history/calendar { era_years, year_of }
+import ./history/calendar { end_of, era_years }
 import ./history/lanes { Lane }
 import ./history/river { OldBed, Reach }
-import ./history/towns { Town }
 import ./history/valley { Valley }
 import ./news
 import ./picture/farmland
@@ -74,12 +73,8 @@ fn lanes_of(valley: Valley, year: F32) -> List<Lane> {
   valley.lanes.all.filter(lane => lane.year == year - era_years)
 }
 
-fn towns_of(valley: Valley, year: F32) -> List<Town> {
-  valley.towns.filter(town => town.is_lived_in(year))
-}
-
 pub fn expect_same_look(valley: Valley, shown: Valley, era: Int) {
-  year = F32(year_of(era))
+  year = end_of(era)
   (sketches, expected) = (sketches_of(valley, year), sketches_of(shown, year))
   expect expected.size > 500
   expect sketches.size == expected.size
@@ -89,7 +84,7 @@ pub fn expect_same_look(valley: Valley, shown: Valley, era: Int) {
   expect reaches_of(valley, year) == reaches_of(shown, year)
   expect beds_of(valley, year) == beds_of(shown, year)
   expect lanes_of(valley, year) == lanes_of(shown, year)
-  expect towns_of(valley, year) == towns_of(shown, year)
+  expect valley.towns_at(era) == shown.towns_at(era)
   expect news.of_home(valley, era, View(1600, 1000)) == news.of_home(shown, era, View(1600, 1000))
   expect news.of_valley(valley, era) == news.of_valley(shown, era)
   expect news.of_winter(valley, era) == news.of_winter(shown, era)

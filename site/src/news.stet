@@ -1,5 +1,5 @@
 // What an era brought, in words.
-import ./history/calendar { year_of }
+import ./history/calendar { end_of, start_of, year_of }
 import ./history/homestead { Room }
 import ./history/land { place_of }
 import ./history/valley { Valley }
@@ -8,7 +8,7 @@ import ./picture/view { View }
 import ./rules/bulletin { Line }
 import ./rules/places { porch }
 
-fn is_in(era: Int, year: F32) -> Bool { F32(year_of(era - 1)) < year <= F32(year_of(era)) }
+fn is_in(era: Int, year: F32) -> Bool { start_of(era) < year <= end_of(era) }
 
 // Where the rooms and the pear tree stand depends on the window's shape.
 pub fn of_home(valley: Valley, era: Int, view: View) -> List<Line> {
@@ -49,11 +49,11 @@ pub fn of_valley(valley: Valley, era: Int) -> List<Line> {
   of_towns(valley, era) + of_oaks(valley, era) + of_lost_stakes(valley, era)
 }
 
-// This goes by `is_lived_in`, as a town's name on the map does.
+// This goes by `is_lived_in_at`, as a town's name on the map does.
 fn of_towns(valley: Valley, era: Int) -> List<Line> {
   valley.towns.filter_map(town => {
-    is_there = town.is_lived_in(F32(year_of(era)))
-    if is_there == town.is_lived_in(F32(year_of(era - 1))) { return none }
+    is_there = town.is_lived_in_at(era)
+    if is_there == town.is_lived_in_at(era - 1) { return none }
     text: Text = match (is_there, town.is_yours) {
       (true, false) => "{town.name} is founded."
       (true, true) => "Your town of {town.name} is founded."
@@ -91,7 +91,7 @@ pub fn of_winter(valley: Valley, era: Int) -> List<Line> {
   [Line { text, era, subject: porch }]
 }
 
-fn is_wintry(valley: Valley, era: Int) -> Bool { valley.land.cold(F32(year_of(era))) > 0.5 }
+fn is_wintry(valley: Valley, era: Int) -> Bool { valley.land.cold(end_of(era)) > 0.5 }
 
 test "the news follows the house, the pear tree and the towns" {
   set_time_limit(120s)

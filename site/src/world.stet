@@ -1,6 +1,6 @@
 // The world: a storm over a valley, the bolts that the viewer and the storm itself call down, and
 // the stakes that those bolts answer.
-import ./history/calendar { keeps_order, year_of }
+import ./history/calendar { end_of, keeps_order, year_of }
 import ./history/land { place_of, point_of }
 import ./history/valley { Valley }
 import ./news
@@ -61,6 +61,8 @@ pub fn World.call_bolt(edit self, place: Place) {
 
 // Sets a stake for the next bolt to answer, or returns why it can't be set.
 pub fn World.set_stake(edit self, stake: Stake) -> Refusal? {
+  // This has its own numbers, and finds its own years and towns, so that it shares no slip with the
+  // code that it checks.
   spec place = stake.place
   spec latest = F32(year_of(old @valley.era))
   spec living = (old @valley).towns.filter(town => town.is_lived_in(latest))
@@ -97,7 +99,7 @@ pub fn World.set_stake(edit self, stake: Stake) -> Refusal? {
   claim identical(self, World { ..old self, stakes: @stakes })
   claim @stakes == if result is none { waiting + [stake] } else { waiting }
 
-  year_there = F32(year_of(@storm.era_at(stake.place)))
+  year_there = end_of(@storm.era_at(stake.place))
   is_in_water = @valley.river.covers(point_of(stake.place), year_there)
   if refusal_of(stake, is_in_water, @neighbors()) is some(refusal) { return refusal }
   @stakes.push(stake)
@@ -105,7 +107,7 @@ pub fn World.set_stake(edit self, stake: Stake) -> Refusal? {
 }
 
 fn World.neighbors(self) -> Neighbors {
-  living = @valley.towns.filter(town => town.is_lived_in(F32(year_of(@valley.era))))
+  living = @valley.towns_at(@valley.era)
   Neighbors {
     stakes: @stakes,
     oaks: @valley.oaks.standing().map(oak => oak.place),
@@ -222,7 +224,7 @@ pub fn World.step(edit self, ms: Size) -> List<Rumble> {
 
   // What a flash has shown stays just as it was shown, until all the land has left that era.
   claim every era in @storm.settled_era..=before.newest_era() {
-    @valley.agrees(old @valley, F32(year_of(era)))
+    @valley.agrees(old @valley, end_of(era))
   }
 
   // Each bolt answers just the stakes that awaited it, and between bolts nothing touches the land.
@@ -265,7 +267,7 @@ fn World.strike_if_due(edit self) {
   proved require @storm.strikes.size < most_rings
     or @storm.now - @storm.strikes[most_rings - 1].time < recharge_ms
   claim every era in @storm.settled_era..=old @valley.era {
-    @valley.agrees(old @valley, F32(year_of(era)))
+    @valley.agrees(old @valley, end_of(era))
   } by {
     keeps_order(@storm.settled_era, era, old @valley.era)
   }

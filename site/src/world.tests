@@ -154,7 +154,7 @@ test "the same stakes give the same history, in any order, however the bolts fal
 
 fn expect_within_limits(valley: Valley) {
   standing = valley.oaks.standing()
-  living = valley.towns.filter(town => town.is_lived_in(F32(year_of(valley.era))))
+  living = valley.towns_at(valley.era)
   expect standing.size <= 12 and living.count(town => town.is_yours) <= 3
   expect Set.of(living.map(town => town.name)).size == living.size
   for k, oak in standing {

@@ -1,7 +1,7 @@
 // The oaks that the viewer plants. Only age and the river can fell one.
 import shading { Vec2, saturate, smoothstep, srgb }
 import ../rules/places { Place }
-import ./calendar { era_years, year_of }
+import ./calendar { end_of, era_years, start_of, year_of }
 import ./land { point_of }
 import ./life { Life }
 import ./river { River }
@@ -52,17 +52,17 @@ pub fn Oaks.seeding(self, at: Vec2, year: F32) -> F32 {
 // Plants an oak that's first seen in `era`.
 pub fn Oaks.plant(edit self, place: Place, era: Int) {
   claim every past: F32 {
-    if past <= F32(year_of(era - 1)) { @agrees(old self, past) }
+    if past <= start_of(era) { @agrees(old self, past) }
   }
 
-  born = F32(year_of(era - 1)) + (era_years - sapling_years)
+  born = start_of(era) + (era_years - sapling_years)
   @all.push(Oak { place, era, life: Life { born } })
 }
 
 // Fells those that don't live to see `era`.
 pub fn Oaks.age(edit self, river: River, era: Int) {
   claim every past: F32 {
-    if past <= F32(year_of(era - 1)) { @agrees(old self, past) }
+    if past <= start_of(era) { @agrees(old self, past) }
   }
 
   // Only water and 800 years fell one, and neither spares it.
@@ -73,14 +73,13 @@ pub fn Oaks.age(edit self, river: River, era: Int) {
       and @all[k].life.goes_on()
         == (oak.life.goes_on()
           and year_of(era) - year_of(oak.era) < 800
-          and not river.covers(oak.at(), F32(year_of(era))))
+          and not river.covers(oak.at(), end_of(era)))
   }
 
-  (start, end) = (F32(year_of(era - 1)), F32(year_of(era)))
   for edit oak in @all {
     if not oak.life.goes_on() { continue }
-    oak.is_drowned = river.covers(oak.at(), end)
-    if oak.is_drowned or era >= oak.era + eras_of_life { oak.life.falls = start + 8 }
+    oak.is_drowned = river.covers(oak.at(), end_of(era))
+    if oak.is_drowned or era >= oak.era + eras_of_life { oak.life.falls = start_of(era) + 8 }
   }
 }
 

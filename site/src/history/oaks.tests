@@ -14,7 +14,7 @@ fn is_drawn(building: Building, year: F32) -> Bool {
 
 // Where the trees, buildings and ruins of the latest era stand, apart from the viewer's oaks.
 fn others_in(valley: Valley) -> List<Vec2> {
-  year = F32(year_of(valley.era))
+  year = end_of(valley.era)
   trees = valley.woods.trees().filter(tree => tree.life.fallen(year) < 1)
   built = valley.houses.buildings().filter(building => is_drawn(building, year))
   trees.map(tree => tree.at) + built.map(building => building.at)
@@ -45,8 +45,8 @@ test "an oak clears away a ruin, which the years before it keep" {
   set_time_limit(120s)
   var valley = Valley(1)
   while valley.houses.buildings().count(building => building.leaves_ruin) < 20 { valley.grow() }
-  (before, year) = (copy valley, F32(year_of(valley.era)))
-  ruins = valley.houses.buildings().filter(ruin => ruin.leaves_ruin and is_drawn(ruin, year + 50))
+  (before, year) = (copy valley, end_of(valley.era + 1))
+  ruins = valley.houses.buildings().filter(ruin => ruin.leaves_ruin and is_drawn(ruin, year))
   valley.grow(stakes: ruins.map(ruin => Stake { kind: :oak, place: place_of(ruin.at) }))
   expect valley.oaks.standing().size > 10
   expect_clearings(valley)

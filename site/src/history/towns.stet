@@ -2,6 +2,7 @@
 import random { Rng }
 import shading { Vec2, abs, smoothstep, vec2 }
 import ../rules/places { paces_between }
+import ./calendar { end_of }
 import ./chance { between }
 import ./land { doorstep, extent, floor_y, hilltop, place_of }
 import ./lattice { Lattice }
@@ -31,6 +32,9 @@ pub data Town {
 pub fn Town.progress(self, year: F32) -> F32 { (year - @founded) / @span }
 
 pub fn Town.is_lived_in(self, year: F32) -> Bool { 0 < @progress(year) < 1 }
+
+// Whether it's lived in at this era's flash.
+pub fn Town.is_lived_in_at(self, era: Int) -> Bool { @is_lived_in(end_of(era)) }
 
 // Whether it's lived in, or about to be.
 fn Town.holds_name(self, year: F32) -> Bool { @progress(year) < 1 }

@@ -1,13 +1,13 @@
 import ../planter { drawn_place, town_at }
 import ../rules/places { paces_between, porch }
-import ./calendar { year_of }
+import ./calendar { end_of, start_of }
 import ./chance { jitter }
 import ./land { place_of, point_of }
 import ./valley { Valley }
 
 // The houses that are whole in the latest era, and within so many paces of a spot.
 fn houses_near(valley: Valley, at: Vec2, paces: F32) -> Int {
-  year = F32(year_of(valley.era))
+  year = end_of(valley.era)
   valley.houses.buildings().count(house => {
     house.life.goes_on() and house.life.grown(year, 15) == 1 and (house.at - at).length() < paces
   })
@@ -42,7 +42,7 @@ test "your town has roads, fields, a prime and ruins" {
   var valley = Valley(1), sizes = List<Int>()
   valley.grow(stakes: [town_at(1450, 600)])
   town = copy (valley.towns.first_where(town => town.is_yours) else panic("it's on dry land"))
-  while town.is_lived_in(F32(year_of(valley.era))) {
+  while town.is_lived_in_at(valley.era) {
     sizes.push(houses_near(valley, town.at, 100))
     expect valley.lanes.all.any(lane => lane.new_width > 0 and (lane.to - town.at).length() < 90)
     expect valley.fields.all().any(
@@ -80,15 +80,15 @@ test "settlers don't build on a town of yours that's new in their flash" {
   valley.grow(stakes: [stake])
   yours = copy (valley.towns.first_where(town => town.is_yours) else panic("it's on dry land"))
   expect yours.name == name
-  while yours.is_lived_in(F32(year_of(valley.era))) {
-    living = valley.towns.filter(town => town.is_lived_in(F32(year_of(valley.era))))
+  while yours.is_lived_in_at(valley.era) {
+    living = valley.towns_at(valley.era)
     expect living.filter(town => (town.at - yours.at).length() < 150) == [yours]
     valley.grow()
   }
 }
 
 fn settled_in_latest(valley: Valley) -> List<Town> {
-  valley.towns.filter(town => not town.is_yours and town.founded > F32(year_of(valley.era - 1)))
+  valley.towns.filter(town => not town.is_yours and town.founded > start_of(valley.era))
 }
 
 // A stake changes the valley's luck, but not by its place. So a first try shows where settlers

@@ -7,7 +7,7 @@ import random { Rng }
 import ../rules/places { paces_between }
 import ../rules/stakes { Stake }
 import ./ages { age_in }
-import ./calendar { year_of }
+import ./calendar { end_of, start_of, year_of }
 import ./fields { Fields }
 import ./homestead { Homestead }
 import ./houses { Houses }
@@ -79,7 +79,7 @@ pub fn Valley.new(seed: u32) -> Valley {
 pub fn Valley.grow(edit self, stakes: [Stake] = []) {
   claim @era == old @era + 1 and @oldest_era == old @oldest_era
   claim every past: F32 {
-    if past <= F32(year_of(old @era)) { @agrees(old self, past) }
+    if past <= end_of(old @era) { @agrees(old self, past) }
   }
 
   claim @has_answered(stakes, @era, old @answers)
@@ -87,19 +87,19 @@ pub fn Valley.grow(edit self, stakes: [Stake] = []) {
   // Settlers keep their distance from each town of yours that's in the flash, old or new.
   claim every settled in @towns[(old @towns).size..] {
     every yours in @towns {
-      if not settled.is_yours and yours.is_yours and yours.is_lived_in(F32(year_of(@era))) {
+      if not settled.is_yours and yours.is_yours and yours.is_lived_in_at(@era) {
         paces_between(place_of(settled.at), place_of(yours.at)) >= 150
       }
     }
   }
 
-  year = F32(year_of(@era))
+  year = end_of(@era)
   age = age_in(@seed, year_of(@era))
   @river.flow(@land, year)
   @oaks.age(@river, @era + 1)
   @answer(stakes)
   if @era >= -eras_of_people {
-    settle(edit @towns, edit @rng, @lattice, year, F32(year_of(@era + 1)))
+    settle(edit @towns, edit @rng, @lattice, year, end_of(@era + 1))
   }
 
   var uses = @reserved_land()
@@ -124,7 +124,7 @@ fn Valley.answer(edit self, stakes: [Stake]) {
   })
 
   claim every past: F32 {
-    if past <= F32(year_of(@era)) {
+    if past <= end_of(@era) {
       @oaks.agrees(old @oaks, past) and @houses.agrees(old @houses, past)
     }
   }
@@ -133,12 +133,12 @@ fn Valley.answer(edit self, stakes: [Stake]) {
   claim @towns.size >= (old @towns).size
   claim every town in @towns[(old @towns).size..] { town.is_yours }
 
-  (year, era) = (F32(year_of(@era)), @era + 1)
+  (year, era) = (end_of(@era), @era + 1)
   for k, stake in stakes {
     invariant @has_answered(stakes[..k], era, old @answers)
 
     at = point_of(stake.place)
-    is_lost = @river.covers(at, F32(year_of(era)))
+    is_lost = @river.covers(at, end_of(era))
     @answers.push(Answer { stake, era, is_lost })
     if is_lost { continue }
     match stake.kind {
@@ -153,7 +153,7 @@ fn Valley.answer(edit self, stakes: [Stake]) {
 
 // The ground that nothing else may have at the end of the era that's being written.
 fn Valley.reserved_land(self) -> LandUse {
-  year = F32(year_of(@era + 1))
+  year = end_of(@era + 1)
   var uses = LandUse()
   for at in @river.course { uses.take_up(at, river.half_width + 7, :water) }
   for bed in @river.old_beds {
@@ -165,15 +165,20 @@ fn Valley.reserved_land(self) -> LandUse {
   uses
 }
 
+// The towns that are lived in at this era's flash.
+pub fn Valley.towns_at(self, era: Int) -> List<Town> {
+  @towns.filter(town => town.is_lived_in_at(era))
+}
+
 // Drops whatever had vanished by this era.
 pub fn Valley.forget_before(edit self, era: Int) {
   claim @era == old @era and @oldest_era == max(old @oldest_era, era)
   claim every later: F32 {
-    if later >= F32(year_of(era)) { @agrees(old self, later) }
+    if later >= end_of(era) { @agrees(old self, later) }
   }
 
   @oldest_era = max(@oldest_era, era)
-  year = F32(year_of(era))
+  year = end_of(era)
   @river.forget_before(year)
   @woods.forget_before(year)
   @oaks.forget_before(year)
@@ -194,7 +199,7 @@ pub spec fn Valley.has_answered(self, stakes: [Stake], era: Int, earlier: [Answe
       answer = @answers[earlier.size + k]
       answer.stake == stake
         and answer.era == era
-        and answer.is_lost == @river.covers(point_of(stake.place), F32(year_of(era)))
+        and answer.is_lost == @river.covers(point_of(stake.place), end_of(era))
         and (answer.is_lost or @has_grown(stake, era))
     }
 }
@@ -208,7 +213,7 @@ spec fn Valley.has_grown(self, stake: Stake, era: Int) -> Bool {
     :town => any town in @towns {
       town.is_yours
         and identical(town.at, point_of(stake.place))
-        and identical(town.founded, F32(year_of(era - 1)) + 10)
+        and identical(town.founded, start_of(era) + 10)
     }
   }
 }

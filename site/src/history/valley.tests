@@ -19,7 +19,7 @@ test "writing later eras changes no earlier step of the river or the lanes" {
   var valley = Valley(each(1, 2))
   for _ in 0..12 {
     shown = copy valley
-    year = F32(year_of(shown.era))
+    year = end_of(shown.era)
     valley.grow()
     valley.grow()
     expect valley.river.reaches.filter(reach => reach.year < year) == shown.river.reaches
@@ -66,7 +66,7 @@ test "after twenty thousand years the valley is still full, still changing, and 
   set_time_limit(10m)
   var valley = Valley(each(0, 3, 99_999, u32.max_value()))
   for era in 0..400 {
-    year = F32(year_of(era))
+    year = end_of(era)
     valley.forget_before(era)
     valley.grow()
     expect valley.homestead.rooms.count(room => room.part == :hall and room.building.life.goes_on())
@@ -77,7 +77,7 @@ test "after twenty thousand years the valley is still full, still changing, and 
     trees = valley.woods.trees()
     buildings = valley.houses.buildings()
     expect buildings.size < 2000 and buildings.count(building => building.life.goes_on()) > 10
-    expect valley.towns.any(town => town.is_lived_in(year + 50))
+    expect not valley.towns_at(era + 1).is_empty()
     expect trees.size < 7000 and valley.lanes.all.size < 1500 and valley.towns.size < 12
     expect trees.count(tree => tree.life.goes_on()) > 300
     expect trees.count(tree => tree.life.born > year) > 50
@@ -86,7 +86,7 @@ test "after twenty thousand years the valley is still full, still changing, and 
 
 // The river and its ponds in the latest year, as circles.
 fn waters_of(valley: Valley) -> List<(Vec2, F32)> {
-  year = F32(year_of(valley.era))
+  year = end_of(valley.era)
   ponds = valley.river.old_beds.map(bed => (bed.from, bed.half_width_in(year)))
   valley.river.course.map(at => (at, river.half_width)) + ponds.filter(((_, radius)) => radius > 0)
 }
@@ -98,7 +98,7 @@ test "no tree, whole building or middle of a field is left standing in the water
   for era in 1..=15 {
     valley.grow()
     waters = waters_of(valley)
-    for (_, at) in standing_in(valley, F32(year_of(era))) {
+    for (_, at) in standing_in(valley, end_of(era)) {
       expect waters.all(((center, radius)) => (center - at).length() >= radius)
     }
   }
@@ -145,7 +145,7 @@ test "seed 10 never has two towns of one name" {
   for era in 1..=70 {
     valley.forget_before(era - 1)
     valley.grow()
-    names = valley.towns.filter(town => town.is_lived_in(F32(year_of(era)))).map(town => town.name)
+    names = valley.towns_at(era).map(town => town.name)
     expect Set.of(names).size == names.size
   }
 }

@@ -1,7 +1,6 @@
 // The towns' names: which towns are named, and where on the page each name lies.
 import browser
 import shading { Vec2, vec2 }
-import ../history/calendar { year_of }
 import ../history/land { place_of }
 import ../picture/view { View }
 import ../rules/layout { Rect, arrange }
@@ -32,7 +31,7 @@ fn named_era(storm: Storm, place: Place) -> Int {
 // A town is named while it's lived in, by the era at its own middle, if that's in the window.
 pub fn names_of(world: World, view: View) -> List<Name> {
   world.valley.towns
-    .filter(town => town.is_lived_in(F32(year_of(named_era(world.storm, place_of(town.at))))))
+    .filter(town => town.is_lived_in_at(named_era(world.storm, place_of(town.at))))
     .filter(town => view.shows(town.at))
     .map(town => Name { text: town.name, town: town.at, is_yours: town.is_yours })
 }

@@ -143,7 +143,7 @@ test "for its first second, a flash names the towns of its own year" {
   for era in 1..=20 {
     world.call_bolt(Place { x: 800, y: 0 })
     flashed = names_after(edit world, 0)
-    living = world.valley.towns.filter(town => town.is_lived_in(F32(year_of(era))))
+    living = world.valley.towns_at(era)
     expect flashed == living.map(town => town.name)
     expect names_after(edit world, 999) == flashed
     expect names_after(edit world, 1) == present

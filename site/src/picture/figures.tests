@@ -1,5 +1,5 @@
 import shading { vec2 }
-import ../history/calendar
+import ../history/calendar { end_of }
 import ../looks { still_in }
 import ./home { pieces_of }
 
@@ -21,7 +21,7 @@ test "everything stands on the spot whose year it keeps" {
   var valley = Valley(1)
   for era in 1..=6 {
     valley.grow()
-    year = F32(calendar.year_of(era))
+    year = end_of(era)
     for figure in figures_of(valley, view) {
       expect_standing_on(figure.at(), view, year, setting => figure.quad(setting))
     }

@@ -1,6 +1,6 @@
 import random
 import test_tabs
-import ../history/calendar { year_of }
+import ../history/calendar { end_of }
 import ../history/valley { Valley }
 import ../looks { still_in }
 import ../planter { oak_at }
@@ -28,7 +28,7 @@ test "an oak tops any wild tree in its first flash, and is the pear tree's size 
   valley.grow(stakes: [oak_at(600, 150)])
   oak = in_order(valley.oaks, View(960, 600))[0]
   tops = List.filled_by(7, era => {
-    setting = still_in(F32(year_of(era)))
+    setting = still_in(end_of(era))
     top_of(oak.quad(setting), at => oak.color_at(setting, at))
   })
 

@@ -1,5 +1,5 @@
 import test_tabs { TestColor, wait }
-import ../history/calendar { year_of }
+import ../history/calendar { end_of }
 import ../history/river { River, half_width, step_years }
 import ../history/land { Land }
 import ../history/valley { Valley }
@@ -27,7 +27,7 @@ test "on a phone, seeds 12 and 5 have no water under the wing" {
   (seed, era) = each((12, 4), (5, 10), (5, 11), (5, 13))
   var valley = Valley(u32(seed))
   while valley.era < era { valley.grow() }
-  year = F32(year_of(era))
+  year = end_of(era)
   for room in valley.homestead.rooms.filter(room => room.building.life.goes_on()) {
     for at in floor_of(:room(room), View(390, 800)) {
       expect valley.river.course.all(point => (point - at).length() > half_width)
@@ -54,7 +54,7 @@ fn courses_of(seed: u32, visit: fn(Vec2, Vec2)) {
   land = Land(seed)
   var river = River(land)
   for era in -14..100 {
-    year = F32(year_of(era))
+    year = end_of(era)
     river.flow(land, year)
     river.forget_before(year + step_years)
     for reach in river.reaches {

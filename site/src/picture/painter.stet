@@ -4,7 +4,7 @@ import browser
 import gpu
 import graphics as g
 import shading { Rgb, Vec2, black, saturate, smoothstep, vec2 }
-import ../history/calendar { era_years, year_of }
+import ../history/calendar { end_of, era_years }
 import ../history/land { doorstep, extent }
 import ../rules/storm { Storm }
 import ../world { World }
@@ -73,7 +73,7 @@ fn Painter.paint_storm(
   (storm, land) = (world.storm, world.valley.land)
   rings = gpu.Buffer.of(rings_of(storm))
   (time, seconds) = (clock_of(storm), seconds_since_strike(storm))
-  (glare, year_shown) = (flash.glare(seconds) * @brightness(), F32(year_of(storm.newest_era())))
+  (glare, year_shown) = (flash.glare(seconds) * @brightness(), end_of(storm.newest_era()))
   plate = @plate
   pass.fill(pixel => {
     at = view.point_at(pixel.uv)

@@ -2,7 +2,7 @@
 // rings have got to.
 import shading { direction, vec2 }
 import test_tabs { TestColor, css, wait }
-import ../history/calendar { year_of }
+import ../history/calendar { end_of, year_of }
 import ../history/land { hilltop }
 import ../sights { apart_from, brightness, is_golden, is_water, out_of_ten, valley_in }
 import ../visit { Visit }
@@ -81,7 +81,7 @@ fn is_snow(color: TestColor) -> Bool { color.r > 100 and color.b > color.g > col
 test "centuries on, the valley has ruins, and snow lies on the hill" {
   set_time_limit(20m)
   var valley = Valley(1)
-  while valley.land.cold(F32(year_of(valley.era))) < 0.9 { valley.grow() }
+  while valley.land.cold(end_of(valley.era)) < 0.9 { valley.grow() }
   visit = Visit.for_drawing()
   visit.skip_to(1s)
   visit.tab.resize(160, 100)
@@ -105,7 +105,7 @@ test "centuries on, the valley has ruins, and snow lies on the hill" {
 // of any of the `rivals`.
 fn expect_era(visit: Visit, era: Int, rivals: [Int], is_inside: fn(Vec2) -> Bool) {
   river = valley_in(era).river
-  ponds = river.old_beds.filter(bed => bed.half_width_in(F32(year_of(era))) > 0)
+  ponds = river.old_beds.filter(bed => bed.half_width_in(end_of(era)) > 0)
   wet = river.course + ponds.map(bed => bed.from)
   for rival in rivals {
     other = valley_in(rival).river.course

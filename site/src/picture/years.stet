@@ -3,7 +3,7 @@
 import gpu
 import graphics as g
 import shading { Vec2, exp, floor, fract, rgba, smoothstep, transparent }
-import ../history/calendar { era_years, year_of }
+import ../history/calendar { end_of, era_years }
 import ../history/land { extent, point_of }
 import ../rules/places
 import ../rules/storm { Storm, Strike }
@@ -84,12 +84,12 @@ pub fn YearMap.of_present(edit frame: g.Frame, storm: Storm, is_still: Bool) -> 
     })
   })
 
-  YearMap { texture, base_year: F32(year_of(storm.settled_era)) }
+  YearMap { texture, base_year: end_of(storm.settled_era) }
 }
 
 pub fn YearMap.of_flash(edit frame: g.Frame, strike: Strike) -> YearMap {
   texture = frame.render_to_texture(1, 1, transparent, (edit _pass) => {})
-  YearMap { texture, base_year: F32(year_of(strike.era)) }
+  YearMap { texture, base_year: end_of(strike.era) }
 }
 
 pub fn YearMap.year(self, at: Vec2) -> F32 {
