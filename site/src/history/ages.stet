@@ -2,6 +2,7 @@
 // their styles, in colors and proportions of its own.
 import random { Rng }
 import shading { Rgb, srgb }
+import ./calendar { year_of }
 import ./chance { between }
 
 const first_age_year = 1550
@@ -25,8 +26,9 @@ const later_roofs: [u32; 8] = [
 // `pitch` scales the height of its roofs.
 pub data Age { number: Int, style: Style, walls: Rgb, roofs: Rgb, pitch: F32 = 1 }
 
-pub fn age_in(seed: u32, year: Int) -> Age {
-  number = (year - first_age_year).floor_div(age_years)
+// The age that an era starts in.
+pub fn age_in(seed: u32, era: Int) -> Age {
+  number = (year_of(era - 1) - first_age_year).floor_div(age_years)
   if Style.all.get(max(number, 0)) is some(style) {
     return Age { number, style, walls: srgb(style.walls), roofs: srgb(style.roofs) }
   }

@@ -1,7 +1,7 @@
 // The patchwork of fields that feeds each town.
 import random { Rng }
 import shading { Rgb, srgb, vec2 }
-import ./calendar { era_years }
+import ./calendar { end_of, start_of }
 import ./chance { between }
 import ./land { hilltop, is_in_valley }
 import ./land_use { LandUse }
@@ -39,27 +39,28 @@ pub fn Fields.all(self) -> List<Field> {
   @fallow + @holdings.filter_map(holding => holding.field)
 }
 
-pub fn Fields.farm(edit self, edit rng: Rng, edit uses: LandUse, towns: [Town], year: F32) {
+pub fn Fields.farm(edit self, edit rng: Rng, edit uses: LandUse, towns: [Town], era: Int) {
   claim every past: F32 {
-    if past <= year { @agrees(old self, past) }
+    if past <= start_of(era) { @agrees(old self, past) }
   }
 
+  (start, end) = (start_of(era), end_of(era))
   for edit holding in @holdings {
     invariant every past: F32 {
-      if past <= year { @agrees(old self, past) }
+      if past <= start { @agrees(old self, past) }
     }
 
     plot = holding.plot
-    is_wanted = 0.85 < remoteness(towns, plot.middle(), year + era_years) < holding.reach
-      and can_plough(plot, uses)
+    is_wanted =
+      0.85 < remoteness(towns, plot.middle(), end) < holding.reach and can_plough(plot, uses)
     if edit holding.field is some(field) and (not is_wanted or rng.chance(0.35)) {
-      field.life.end(edit rng, year)
+      field.life.end(edit rng, start)
       @fallow.push(field)
       holding.field = none
     }
 
     if not is_wanted { continue }
-    if holding.field is none { holding.field = sown(edit rng, plot, year) }
+    if holding.field is none { holding.field = sown(edit rng, plot, start) }
     uses.take_up(plot.middle(), 31, :field)
   }
 }

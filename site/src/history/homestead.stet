@@ -2,7 +2,7 @@
 // a tower in each of that age's other eras. When the pear tree dies, another grows from its stump.
 import random { Rng }
 import ./ages { Age, Design }
-import ./calendar { first_year }
+import ./calendar { first_year, start_of }
 import ./chance { between, date_after }
 import ./houses { Building }
 import ./land { doorstep }
@@ -24,52 +24,52 @@ pub type Homestead {
 
 pub fn Homestead.new() -> Homestead { Homestead {} }
 
-pub fn Homestead.rebuild(edit self, edit rng: Rng, age: Age, year: F32) {
+pub fn Homestead.rebuild(edit self, edit rng: Rng, age: Age, era: Int) {
   claim every past: F32 {
-    if past <= year { @agrees(old self, past) }
+    if past <= start_of(era) { @agrees(old self, past) }
   }
 
   if age.number != @age {
     @age = age.number
     for edit room in @rooms {
       invariant every past: F32 {
-        if past <= year { @agrees(old self, past) }
+        if past <= start_of(era) { @agrees(old self, past) }
       }
 
-      if room.building.life.goes_on() { room.building.life.falls = year + 1 }
+      if room.building.life.goes_on() { room.building.life.falls = start_of(era) + 1 }
     }
 
     storeys = min(age.style.storeys, 2)
-    @add(:hall, age.design(edit rng, 3, storeys), year)
+    @add(:hall, age.design(edit rng, 3, storeys), era)
   } else if @rooms.count(room => room.building.life.goes_on()) == 1 {
-    @add(:wing, age.design(edit rng, 2, 1), year)
+    @add(:wing, age.design(edit rng, 2, 1), era)
   } else {
-    @add(:tower, age.spire(edit rng, min(age.style.storeys + 1, 3)), year)
+    @add(:tower, age.spire(edit rng, min(age.style.storeys + 1, 3)), era)
   }
 }
 
-fn Homestead.add(edit self, part: Part, design: Design, year: F32) {
+fn Homestead.add(edit self, part: Part, design: Design, era: Int) {
   claim every past: F32 {
-    if past <= year { @agrees(old self, past) }
+    if past <= start_of(era) { @agrees(old self, past) }
   }
 
   scale: F32 = if part == :hall { 38 } else { 32 }
-  life = Life { born: year + falling_years }
+  life = Life { born: start_of(era) + falling_years }
   @rooms.push(Room { part, building: Building { at: doorstep, life, design, scale } })
 }
 
 // An era of bare stump always comes between one pear tree and the next.
-pub fn Homestead.tend_pear(edit self, edit rng: Rng, year: F32) {
+pub fn Homestead.tend_pear(edit self, edit rng: Rng, era: Int) {
   claim every past: F32 {
-    if past <= year { @agrees(old self, past) }
+    if past <= start_of(era) { @agrees(old self, past) }
   }
 
   edit latest = @pears[@pears.size - 1]
   if latest.goes_on() {
-    if year >= @pear_dies { latest.falls = year + 8 }
+    if start_of(era) >= @pear_dies { latest.falls = start_of(era) + 8 }
   } else {
-    @pears.push(Life { born: date_after(edit rng, year, 28, 38) })
-    @pear_dies = year + between(edit rng, 180, 380)
+    @pears.push(Life { born: date_after(edit rng, start_of(era), 28, 38) })
+    @pear_dies = start_of(era) + between(edit rng, 180, 380)
   }
 }
 

@@ -3,7 +3,7 @@
 import random { Rng }
 import shading { Vec2, floor, saturate, vec2 }
 import ./ages { Age, Design }
-import ./calendar { era_years }
+import ./calendar { end_of, start_of }
 import ./chance { between, jitter }
 import ./land { hilltop, is_in_valley }
 import ./land_use { LandUse }
@@ -70,26 +70,27 @@ pub fn Houses.build(
   edit uses: LandUse,
   towns: [Town],
   age: Age,
-  year: F32,
+  era: Int,
 ) {
   claim every past: F32 {
-    if past <= year { @agrees(old self, past) }
+    if past <= start_of(era) { @agrees(old self, past) }
   }
 
-  first_lots = @first_lots(uses, towns, year)
+  (start, end) = (start_of(era), end_of(era))
+  first_lots = @first_lots(uses, towns, era)
   for edit lot in @lots {
     invariant every other in @lots { other.is_sound() }
     invariant every past: F32 {
-      if past <= year { @agrees(old self, past) }
+      if past <= start { @agrees(old self, past) }
     }
 
-    distance = remoteness(towns, lot.at, year + era_years)
+    distance = remoteness(towns, lot.at, end)
     is_free = uses.at(lot.at) == :wild
     is_wanted = is_free and (distance < lot.reach() or first_lots.has(lot.at))
     if edit lot.building is some(building) {
       is_replaced = rng.chance(if building.design.style == age.style { 0.08 } else { 0.5 })
       if is_replaced or not is_wanted {
-        building.life.end(edit rng, year)
+        building.life.end(edit rng, start)
         building.leaves_ruin = is_free and not is_wanted
         @fallen.push(building)
         lot.building = none
@@ -97,33 +98,31 @@ pub fn Houses.build(
     }
 
     if not is_wanted { continue }
-    if lot.building is none { lot.building = house(edit rng, lot, distance, age, year) }
+    if lot.building is none { lot.building = house(edit rng, lot, distance, age, start) }
     uses.take_up(lot.at, 13, :built)
   }
 
-  if age.number != @age { @raise_tower(edit rng, age, year) }
+  if age.number != @age { @raise_tower(edit rng, age, era) }
 }
 
 // A town of yours begins with a house on the nearest free lot, however little room it has.
-fn Houses.first_lots(self, uses: LandUse, towns: [Town], year: F32) -> List<Vec2> {
+fn Houses.first_lots(self, uses: LandUse, towns: [Town], era: Int) -> List<Vec2> {
   towns
-    .filter(
-      town => town.is_yours and not town.is_lived_in(year) and town.is_lived_in(year + era_years)
-    )
+    .filter(town => town.is_yours and not town.is_lived_in_at(era - 1) and town.is_lived_in_at(era))
     .filter_map(town => {
       @lots.filter(lot => uses.at(lot.at) == :wild).min_by(lot => (lot.at - town.at).length())?.at
     })
 }
 
-// Carts away the ruins in a circle, early in the era that follows `year`.
-pub fn Houses.clear_ruins(edit self, center: Vec2, radius: F32, year: F32) {
+// Carts away the ruins in a circle, early in an era.
+pub fn Houses.clear_ruins(edit self, center: Vec2, radius: F32, era: Int) {
   claim every past: F32 {
-    if past <= year { @agrees(old self, past) }
+    if past <= start_of(era) { @agrees(old self, past) }
   }
 
   for edit building in @fallen {
     if building.cleared == not_yet and (building.at - center).length() <= radius {
-      building.cleared = year + 1
+      building.cleared = start_of(era) + 1
     }
   }
 }
@@ -153,18 +152,24 @@ fn house(edit rng: Rng, lot: Lot, distance: F32, age: Age, year: F32) -> Buildin
   Building { at: lot.at, life: Life.beginning(edit rng, year), design }
 }
 
-fn Houses.raise_tower(edit self, edit rng: Rng, age: Age, year: F32) {
+fn Houses.raise_tower(edit self, edit rng: Rng, age: Age, era: Int) {
   claim every past: F32 {
-    if past <= year { @agrees(old self, past) }
+    if past <= start_of(era) { @agrees(old self, past) }
   }
 
   if edit @tower is some(tower) {
-    tower.life.end(edit rng, year)
+    tower.life.end(edit rng, start_of(era))
     @fallen.push(tower)
   }
 
   design = age.spire(edit rng, min(age.style.storeys + 1, 4))
-  @tower = Building { at: hilltop, life: Life.beginning(edit rng, year), design, scale: 13 }
+  @tower = Building {
+    at: hilltop,
+    life: Life.beginning(edit rng, start_of(era)),
+    design,
+    scale: 13,
+  }
+
   @age = age.number
 }
 

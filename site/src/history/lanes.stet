@@ -1,7 +1,7 @@
 // Lanes. Wherever people walk they wear a footpath, which widens with each era that it's used, and
 // grasses over when it isn't.
 import shading { Vec2, abs, random }
-import ./calendar { era_years }
+import ./calendar { end_of, era_years, start_of }
 import ./land { Land, doorstep, hilltop }
 import ./land_use { LandUse, Use }
 import ./lattice { Lattice }
@@ -25,18 +25,21 @@ pub fn Lanes.new(lattice: Lattice, land: Land) -> Lanes {
   }
 }
 
-pub fn Lanes.wear(edit self, edit uses: LandUse, lattice: Lattice, towns: [Town], year: F32) {
+pub fn Lanes.wear(edit self, edit uses: LandUse, lattice: Lattice, towns: [Town], era: Int) {
   claim every past: F32 {
-    if past <= year { @agrees(old self, past) }
+    if past <= start_of(era) { @agrees(old self, past) }
   }
 
-  wanted = @wanted_widths(uses, lattice, towns, year + era_years)
+  wanted = @wanted_widths(uses, lattice, towns, era)
   for k, link in lattice.links {
     old_width = @widths[k]
     new_width = wanted[k].clamp(old_width - 3, old_width + footpath_width)
     @widths[k] = new_width
     (from, to) = (lattice.corners[link.from], lattice.corners[link.to])
-    if old_width + new_width > 0 { @all.push(Lane { from, to, year, old_width, new_width }) }
+    if old_width + new_width > 0 {
+      @all.push(Lane { from, to, year: start_of(era), old_width, new_width })
+    }
+
     if new_width == 0 { continue }
     for step in 0..=12 {
       uses.take_up(from.mix(to, F32(step) / 12), new_width / 2 + 4, :road)
@@ -58,13 +61,13 @@ fn Lanes.wanted_widths(
   uses: LandUse,
   lattice: Lattice,
   towns: [Town],
-  year: F32,
+  era: Int,
 ) -> List<F32> {
   var wanted = List<F32>(), costs = List<F32>()
   for k, link in lattice.links {
     (from, to) = (lattice.corners[link.from], lattice.corners[link.to])
     blocked = obstacles_between(uses, from, to)
-    is_in_town = remoteness(towns, from.mix(to, 0.5), year) < 1 - random(k) * 0.25
+    is_in_town = remoteness(towns, from.mix(to, 0.5), end_of(era)) < 1 - random(k) * 0.25
     wanted.push(if is_in_town and blocked == 0 and not link.is_diagonal { street_width } else { 0 })
 
     // People keep to a way that's already worn.
@@ -72,7 +75,7 @@ fn Lanes.wanted_widths(
     costs.push(((to - from).length() + @climbs[k] * 300) * habit + F32(blocked) * 45)
   }
 
-  for (from, to, width) in journeys(towns.filter(town => town.is_lived_in(year))) {
+  for (from, to, width) in journeys(towns.filter(town => town.is_lived_in_at(era))) {
     for k in lattice.route(lattice.corner_near(from), lattice.corner_near(to), costs) {
       wanted[k] = max(wanted[k], width)
     }

@@ -2,7 +2,7 @@
 // closes, the river takes the short way, and the loop is left as a pond that slowly silts up.
 import shading { Vec2, abs, noise, saturate, sign, smoothstep, sqrt, tanh, vec2 }
 import ../picture/shapes { segment }
-import ./calendar { era_years }
+import ./calendar { era_years, start_of }
 import ./land { Land, extent, floor_y }
 
 pub const half_width: F32 = 9
@@ -46,24 +46,25 @@ pub fn River.new(land: Land) -> River {
   River { course }
 }
 
-// Runs for the era that follows `year`.
-pub fn River.flow(edit self, land: Land, year: F32) {
+// Runs from the start of an era to its end.
+pub fn River.flow(edit self, land: Land, era: Int) {
   claim every past: F32 {
-    if past <= year { @agrees(old self, past) }
+    if past <= start_of(era) { @agrees(old self, past) }
   }
 
   for k in 1..@course.size {
-    @old_beds.push(OldBed { from: @course[k - 1], to: @course[k], year })
+    @old_beds.push(OldBed { from: @course[k - 1], to: @course[k], year: start_of(era) })
   }
 
   for elapsed in 0..era_years by step_years {
     invariant every past: F32 {
-      if past <= year { @agrees(old self, past) }
+      if past <= start_of(era) { @agrees(old self, past) }
     }
 
-    @cut_off_loops(year + F32(elapsed))
+    year = start_of(era) + F32(elapsed)
+    @cut_off_loops(year)
     @course = evenly_spaced(@course)
-    @wander(land, year + F32(elapsed))
+    @wander(land, year)
   }
 }
 

@@ -1,9 +1,11 @@
 test "for ten thousand years the river stays whole, keeps to its plain, and leaves ponds" {
   land = Land(each(1, 2, 3))
   var river = River(land), eras_with_new_ponds = 0
-  for era in 0..200 {
-    year = F32(era * era_years)
-    river.flow(land, year)
+
+  // These eras run from the year 0 to 10,000.
+  for era in -31..169 {
+    year = start_of(era)
+    river.flow(land, era)
     river.forget_before(year)
     course = river.course
     expect course[0].x < 0 and course[course.size - 1].x > extent.x
@@ -12,7 +14,7 @@ test "for ten thousand years the river stays whole, keeps to its plain, and leav
       expect abs(course[k].y - floor_y(course[k].x)) < 195
     }
 
-    if era >= 100 and river.old_beds.any(bed => bed.year >= year and bed.wet_years > 0) {
+    if year >= 5000 and river.old_beds.any(bed => bed.year >= year and bed.wet_years > 0) {
       eras_with_new_ponds += 1
     }
   }

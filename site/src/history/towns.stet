@@ -2,7 +2,7 @@
 import random { Rng }
 import shading { Vec2, abs, smoothstep, vec2 }
 import ../rules/places { paces_between }
-import ./calendar { end_of }
+import ./calendar { end_of, start_of }
 import ./chance { between }
 import ./land { doorstep, extent, floor_y, hilltop, place_of }
 import ./lattice { Lattice }
@@ -58,56 +58,56 @@ pub fn remoteness(towns: [Town], at: Vec2, year: F32) -> F32 {
 }
 
 // Settlers are likelier to come to an empty valley, and always look for a site when no town is
-// young. They come in the era that runs from `year` to `flash_year`.
-pub fn settle(edit towns: List<Town>, edit rng: Rng, lattice: Lattice, year: F32, flash_year: F32) {
+// young.
+pub fn settle(edit towns: List<Town>, edit rng: Rng, lattice: Lattice, era: Int) {
   claim towns.size >= (old towns).size and identical(towns[..(old towns).size], (old towns)[..])
 
   // A new town never takes the name of one that's still lived in.
   claim every town in towns[(old towns).size..] {
     every other in old towns {
-      if other.is_lived_in(year) { town.name != other.name }
+      if other.is_lived_in_at(era - 1) { town.name != other.name }
     }
   }
 
   // It keeps its distance from each town of yours that's in its first flash.
   claim every town in towns[(old towns).size..] {
-    not town.is_yours and not crowds_yours(town.at, old towns, flash_year)
+    not town.is_yours and not crowds_yours(town.at, old towns, era)
   }
 
-  is_needed = not towns.any(town => town.progress(year) < 0.3)
-  room = max(4 - towns.count(town => town.is_lived_in(year)), 0)
+  is_needed = not towns.any(town => town.progress(start_of(era)) < 0.3)
+  room = max(4 - towns.count(town => town.is_lived_in_at(era - 1)), 0)
   if not (is_needed or rng.chance(F64(room) * 0.2)) { return }
 
   sites = List.filled_by(7, _ => vec2(between(edit rng, 150, 1450), between(edit rng, 130, 870)))
-  clear = sites.filter(site => not crowds_yours(middle_for(site, lattice), towns, flash_year))
-  best = clear.max_by(site => appeal(site, towns, year)) else return
-  found(edit towns, edit rng, middle_for(best, lattice), year, is_yours: false)
+  clear = sites.filter(site => not crowds_yours(middle_for(site, lattice), towns, era))
+  best = clear.max_by(site => appeal(site, towns, start_of(era))) else return
+  found(edit towns, edit rng, middle_for(best, lattice), era, is_yours: false)
 }
 
 fn middle_for(site: Vec2, lattice: Lattice) -> Vec2 { lattice.corners[lattice.corner_near(site)] }
 
 // Settlers keep 150 paces from a town of yours, and one more since this rounds their middle.
-fn crowds_yours(middle: Vec2, towns: [Town], year: F32) -> Bool {
+fn crowds_yours(middle: Vec2, towns: [Town], era: Int) -> Bool {
   towns.any(town => {
     town.is_yours
-      and town.is_lived_in(year)
+      and town.is_lived_in_at(era)
       and paces_between(place_of(middle), place_of(town.at)) <= 150
   })
 }
 
-// Founds a town in the era that follows `year`.
-pub fn found(edit towns: List<Town>, edit rng: Rng, at: Vec2, year: F32, is_yours: Bool) {
+// Founds a town early in an era.
+pub fn found(edit towns: List<Town>, edit rng: Rng, at: Vec2, era: Int, is_yours: Bool) {
   claim towns.size == (old towns).size + 1 and identical(towns[..towns.size - 1], (old towns)[..])
   claim towns.last() is some(town) and identical(town.at, at) and town.is_yours == is_yours
 
   // A new town never takes the name of one that's still lived in, or that's founded along with it.
   claim every town in towns[(old towns).size..] {
     every other in old towns {
-      if other.progress(year) < 1 { town.name != other.name }
+      if other.progress(start_of(era)) < 1 { town.name != other.name }
     }
   }
 
-  name = new_name(edit rng, towns, year)
+  name = new_name(edit rng, towns, start_of(era))
   towns.push(Town {
     name,
     at,
@@ -115,7 +115,7 @@ pub fn found(edit towns: List<Town>, edit rng: Rng, at: Vec2, year: F32, is_your
       at.x + between(edit rng, -400, 400),
       if at.y < floor_y(at.x) { -60 } else { extent.y + 60 },
     ),
-    founded: year + 10,
+    founded: start_of(era) + 10,
     span: between(edit rng, 650, 1150),
     greatest_radius: between(edit rng, 85, 200),
     is_yours,

@@ -63,7 +63,7 @@ test "towns that are founded together have different names, even if they draw th
   var towns = List<Town>()
   for _ in 0..4 {
     var rng = random.new(1)
-    found(edit towns, edit rng, extent / 2, 1600, is_yours: true)
+    found(edit towns, edit rng, extent / 2, 1, is_yours: true)
   }
 
   expect Set.of(towns.map(town => town.name)).size == 4

@@ -7,7 +7,7 @@ import random { Rng }
 import ../rules/places { paces_between }
 import ../rules/stakes { Stake }
 import ./ages { age_in }
-import ./calendar { end_of, start_of, year_of }
+import ./calendar { end_of, start_of }
 import ./fields { Fields }
 import ./homestead { Homestead }
 import ./houses { Houses }
@@ -93,27 +93,26 @@ pub fn Valley.grow(edit self, stakes: [Stake] = []) {
     }
   }
 
-  year = end_of(@era)
-  age = age_in(@seed, year_of(@era))
-  @river.flow(@land, year)
-  @oaks.age(@river, @era + 1)
-  @answer(stakes)
-  if @era >= -eras_of_people {
-    settle(edit @towns, edit @rng, @lattice, year, end_of(@era + 1))
-  }
+  // Each step writes the new era, from its start to its end.
+  era = @era + 1
+  age = age_in(@seed, era)
+  @river.flow(@land, era)
+  @oaks.age(@river, era)
+  @answer(stakes, era)
+  if era > -eras_of_people { settle(edit @towns, edit @rng, @lattice, era) }
 
-  var uses = @reserved_land()
-  @lanes.wear(edit uses, @lattice, @towns, year)
-  @houses.build(edit @rng, edit uses, @towns, age, year)
-  @fields.farm(edit @rng, edit uses, @towns, year)
-  @woods.grow(edit @rng, @land, uses, @oaks, year)
-  @homestead.rebuild(edit @rng, age, year)
-  @homestead.tend_pear(edit @rng, year)
-  @era += 1
+  var uses = @reserved_land(era)
+  @lanes.wear(edit uses, @lattice, @towns, era)
+  @houses.build(edit @rng, edit uses, @towns, age, era)
+  @fields.farm(edit @rng, edit uses, @towns, era)
+  @woods.grow(edit @rng, @land, uses, @oaks, era)
+  @homestead.rebuild(edit @rng, age, era)
+  @homestead.tend_pear(edit @rng, era)
+  @era = era
 }
 
-// The river has already run to the end of the era that's being written.
-fn Valley.answer(edit self, stakes: [Stake]) {
+// The river has already run to the end of the era.
+fn Valley.answer(edit self, stakes: [Stake], era: Int) {
   claim identical(self, Valley {
     ..old self,
     oaks: @oaks,
@@ -124,16 +123,15 @@ fn Valley.answer(edit self, stakes: [Stake]) {
   })
 
   claim every past: F32 {
-    if past <= end_of(@era) {
+    if past <= start_of(era) {
       @oaks.agrees(old @oaks, past) and @houses.agrees(old @houses, past)
     }
   }
 
-  claim @has_answered(stakes, @era + 1, old @answers)
+  claim @has_answered(stakes, era, old @answers)
   claim @towns.size >= (old @towns).size
   claim every town in @towns[(old @towns).size..] { town.is_yours }
 
-  (year, era) = (end_of(@era), @era + 1)
   for k, stake in stakes {
     invariant @has_answered(stakes[..k], era, old @answers)
 
@@ -144,16 +142,16 @@ fn Valley.answer(edit self, stakes: [Stake]) {
     match stake.kind {
       :oak => {
         @oaks.plant(stake.place, era)
-        @houses.clear_ruins(at, oaks.clearing + land_use.slack, year)
+        @houses.clear_ruins(at, oaks.clearing + land_use.slack, era)
       }
-      :town => found(edit @towns, edit @rng, at, year, is_yours: true)
+      :town => found(edit @towns, edit @rng, at, era, is_yours: true)
     }
   }
 }
 
-// The ground that nothing else may have at the end of the era that's being written.
-fn Valley.reserved_land(self) -> LandUse {
-  year = end_of(@era + 1)
+// The ground that nothing else may have at the end of the era.
+fn Valley.reserved_land(self, era: Int) -> LandUse {
+  year = end_of(era)
   var uses = LandUse()
   for at in @river.course { uses.take_up(at, river.half_width + 7, :water) }
   for bed in @river.old_beds {

@@ -2,6 +2,7 @@
 // left alone.
 import random { Rng }
 import shading { Rgb, Vec2, noise, smoothstep, srgb, vec2 }
+import ./calendar { start_of }
 import ./chance { between, jitter }
 import ./land { Land, extent, hilltop }
 import ./land_use { LandUse }
@@ -52,28 +53,29 @@ pub fn Woods.trees(self) -> List<Tree> {
   @felled + @sites.filter_map(site => site.tree)
 }
 
-pub fn Woods.grow(edit self, edit rng: Rng, land: Land, uses: LandUse, planted: Oaks, year: F32) {
+pub fn Woods.grow(edit self, edit rng: Rng, land: Land, uses: LandUse, planted: Oaks, era: Int) {
   claim every past: F32 {
-    if past <= year { @agrees(old self, past) }
+    if past <= start_of(era) { @agrees(old self, past) }
   }
 
+  start = start_of(era)
   for edit site in @sites {
     invariant every past: F32 {
-      if past <= year { @agrees(old self, past) }
+      if past <= start { @agrees(old self, past) }
     }
 
     is_wild = uses.at(site.at) == :wild
-    seeding = planted.seeding(site.at, year)
-    vigor = max(vigor_at(site, land, year), seeding)
+    seeding = planted.seeding(site.at, start)
+    vigor = max(vigor_at(site, land, start), seeding)
     if edit site.tree is some(tree) {
-      if is_wild and year - tree.life.born < between(edit rng, 60, 260 + vigor * 900) { continue }
-      tree.life.end(edit rng, year)
+      if is_wild and start - tree.life.born < between(edit rng, 60, 260 + vigor * 900) { continue }
+      tree.life.end(edit rng, start)
       @felled.push(tree)
       site.tree = none
     }
 
     if is_wild and between(edit rng, 0, 1) < vigor * 0.7 + 0.004 {
-      site.tree = sapling(edit rng, site, land, seeding > 0, year)
+      site.tree = sapling(edit rng, site, land, seeding > 0, start)
     }
   }
 }

@@ -1,5 +1,5 @@
 import test_tabs { TestColor, wait }
-import ../history/calendar { end_of }
+import ../history/calendar { end_of, start_of }
 import ../history/river { River, half_width, step_years }
 import ../history/land { Land }
 import ../history/valley { Valley }
@@ -53,10 +53,9 @@ fn whole_home() -> List<Piece> {
 fn courses_of(seed: u32, visit: fn(Vec2, Vec2)) {
   land = Land(seed)
   var river = River(land)
-  for era in -14..100 {
-    year = end_of(era)
-    river.flow(land, year)
-    river.forget_before(year + step_years)
+  for era in -13..=100 {
+    river.flow(land, era)
+    river.forget_before(start_of(era) + step_years)
     for reach in river.reaches {
       visit(reach.from, reach.to)
       visit(reach.from + reach.from_drift, reach.to + reach.to_drift)
