@@ -2,6 +2,7 @@
 import random { Rng }
 import shading { Vec2, abs, smoothstep, vec2 }
 import ../rules/places { paces_between }
+import ../rules/stakes { between_towns }
 import ./calendar { end_of, start_of }
 import ./chance { between }
 import ./land { doorstep, extent, floor_y, hilltop, place_of }
@@ -16,6 +17,10 @@ const name_ends = [
   "bourne", "bury", "combe", "cote", "field", "ford", "ham", "holt", "ley", "mere", "stead",
   "worth",
 ]
+
+// The settlers' middle is rounded to a place before it's measured, which can make it seem up to a
+// pace further off than it is.
+const rounding_slack = 1
 
 // `gateway` is where its road leaves the valley. It `is_yours` if it grew from a stake.
 pub data Town {
@@ -86,12 +91,12 @@ pub fn settle(edit towns: List<Town>, edit rng: Rng, lattice: Lattice, era: Int)
 
 fn middle_for(site: Vec2, lattice: Lattice) -> Vec2 { lattice.corners[lattice.corner_near(site)] }
 
-// Settlers keep 150 paces from a town of yours, and one more since this rounds their middle.
+// Whether settlers who built here would be too near a town of yours.
 fn crowds_yours(middle: Vec2, towns: [Town], era: Int) -> Bool {
   towns.any(town => {
     town.is_yours
       and town.is_lived_in_at(era)
-      and paces_between(place_of(middle), place_of(town.at)) <= 150
+      and paces_between(place_of(middle), place_of(town.at)) < between_towns + rounding_slack
   })
 }
 

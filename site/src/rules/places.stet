@@ -17,15 +17,6 @@ pub data Place { x: Along, y: Across }
 pub const hill = Place { x: 400, y: 300 }
 pub const porch = Place { x: 1188, y: 735 }
 
-// The straight distance, rounded down.
-pub fn paces_between(a: Place, b: Place) -> Int {
-  spec squared = (a.x - b.x) * (a.x - b.x) + (a.y - b.y) * (a.y - b.y)
-  claim result >= 0 and result * result <= squared < (result + 1) * (result + 1)
-
-  (along, across) = (a.x - b.x, a.y - b.y)
-  (along * along + across * across).isqrt()
-}
-
 // Where a touch lands. In some windows that can be beyond the valley's edge.
 pub data Spot { x: Int, y: Int }
 
@@ -37,6 +28,8 @@ pub fn Spot.paces_to(self, place: Place) -> Int {
   (along, across) = (@x - place.x, @y - place.y)
   (along * along + across * across).isqrt()
 }
+
+pub fn paces_between(a: Place, b: Place) -> Int { Spot { x: a.x, y: a.y }.paces_to(b) }
 
 pub fn travel_ms(from: Place, to: Place) -> Int {
   claim 0 <= result <= crossing_ms

@@ -9,6 +9,14 @@ pub data Stake { kind: Kind, place: Place }
 const most_oaks = 12
 const most_towns = 3
 
+// A stake keeps this many paces from the porch, from the hill, and from any stake or oak of yours.
+const from_porch = 200
+const from_hill = 100
+const elbow_room = 40
+
+// A town of yours is never founded nearer than this to another, nor another to it.
+pub const between_towns = 150
+
 // A touch pulls up a stake that's under this many paces away.
 const reach = 40
 
@@ -29,11 +37,11 @@ pub data Neighbors { stakes: List<Stake>, oaks: List<Place>, towns: List<Place>,
 // The first reason that applies, or none if the stake may be set.
 pub fn refusal_of(stake: Stake, is_in_water: Bool, near: Neighbors) -> Refusal? {
   (kind, place) = (stake.kind, stake.place)
-  if paces_between(place, porch) < 200 { return :garden }
-  if paces_between(place, hill) < 100 { return :hilltop }
+  if paces_between(place, porch) < from_porch { return :garden }
+  if paces_between(place, hill) < from_hill { return :hilltop }
   if is_in_water { return :water }
-  if near.stakes.any(other => paces_between(place, other.place) < 40)
-      or near.oaks.any(oak => paces_between(place, oak) < 40) {
+  if near.stakes.any(other => paces_between(place, other.place) < elbow_room)
+      or near.oaks.any(oak => paces_between(place, oak) < elbow_room) {
     return :taken
   }
 
@@ -41,8 +49,8 @@ pub fn refusal_of(stake: Stake, is_in_water: Bool, near: Neighbors) -> Refusal? 
   match kind {
     :oak => if near.oaks.size + alike.size >= most_oaks { return :enough_oaks }
     :town => {
-      if alike.any(other => paces_between(place, other.place) < 150)
-          or near.towns.any(town => paces_between(place, town) < 150) {
+      if alike.any(other => paces_between(place, other.place) < between_towns)
+          or near.towns.any(town => paces_between(place, town) < between_towns) {
         return :near_town
       }
 
