@@ -1,7 +1,7 @@
 // The river. Each bend wears away its outer bank, so bends grow into loops. When the neck of a loop
 // closes, the river takes the short way, and the loop is left as a pond that slowly silts up.
 import shading { Vec2, abs, noise, saturate, sign, smoothstep, sqrt, tanh, vec2 }
-import ../picture/shapes { segment }
+import ../shapes { segment }
 import ./calendar { era_years, start_of }
 import ./land { Land, extent, floor_y }
 

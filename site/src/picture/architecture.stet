@@ -1,15 +1,15 @@
 // Draws a building from its design. Each storey is one unit high.
 import shading { Rgb, Vec2, abs, floor, fract, saturate, sin, smoothstep, srgb, step, vec2 }
 import ../history/ages { Design }
+import ../shapes { box, ellipse, hash }
 import ./brush { Brush, ink }
 import ./ground { snow }
 import ./setting { Setting }
-import ./shapes { box, ellipse, hash }
 
 const bay_width: F32 = 0.76
 const eaves: F32 = 0.16
 const dark_glass = srgb(0x24364f)
-pub const oak = srgb(0x4a3228)
+pub const dark_wood = srgb(0x4a3228)
 
 pub fn half_width(design: Design) -> F32 { design.bays * bay_width / 2 + 0.14 }
 
@@ -44,7 +44,7 @@ fn paint_facade(edit brush: Brush, design: Design, at: Vec2, time: F32) {
   across = at.x / bay_width + design.bays / 2
   in_bay = vec2((fract(across) - 0.5) * bay_width, fract(at.y) - 0.52)
   match design.style {
-    :timber => brush.fill(min(0.35 - abs(in_bay.x), abs(in_bay.y + 0.29) - 0.025), oak)
+    :timber => brush.fill(min(0.35 - abs(in_bay.x), abs(in_bay.y + 0.29) - 0.025), dark_wood)
     :stone => brush.fill(mortar(at, 0.17), ink, opacity: 0.25)
     :brick => brush.fill(mortar(at, 0.1), design.walls + 0.15, opacity: 0.35)
     :reed | :tiered => brush.fill(abs(fract(at.x * 9) - 0.5) / 9 - 0.01, ink, opacity: 0.25)
@@ -55,10 +55,10 @@ fn paint_facade(edit brush: Brush, design: Design, at: Vec2, time: F32) {
   chance = hash(vec2(floor(across), floor(at.y)) * 7 + design.quirk * 300)
   glow = design.light * (1.5 + sin(time * 3 + chance * 90) * 0.12)
   opening = window(design, in_bay)
-  brush.fill(opening - 0.035, oak)
+  brush.fill(opening - 0.035, dark_wood)
   brush.fill(opening, if chance < 0.68 { glow } else { dark_glass })
   if brush.pixel < 0.06 {
-    brush.fill(max(opening, min(abs(in_bay.x), abs(in_bay.y)) - 0.016), oak)
+    brush.fill(max(opening, min(abs(in_bay.x), abs(in_bay.y)) - 0.016), dark_wood)
   }
 }
 

@@ -6,7 +6,7 @@ import shading { Quad, Vec2, exp, rgb, smoothstep, vec2 }
 import ../history/chance { between }
 import ../history/land { point_of }
 import ../rules/storm { Strike }
-import ./shapes { segment }
+import ../shapes { segment }
 import ./view { View }
 
 pub const lasts_seconds: F32 = 1.3

@@ -2,10 +2,10 @@
 import shading { Quad, Rgba, Vec2, abs, floor, saturate, smoothstep, srgb, vec2 }
 import ../history/houses { Building, ruin_years }
 import ../history/life { falling_years }
+import ../shapes { hash }
 import ./architecture { half_width, roof_height }
 import ./brush { Brush, above, standing_quad }
 import ./setting { Setting }
-import ./shapes { hash }
 
 const building_years: F32 = 15
 const old_stone = srgb(0xc4c8bc)

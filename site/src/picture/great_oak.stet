@@ -5,11 +5,11 @@ import shading {
 }
 import ../history/life { Life }
 import ../history/oaks { Oaks, leaves, sapling_years }
+import ../shapes { ellipse, hash, segment }
 import ./brush { Brush, above, standing_quad }
 import ./ground { snow }
 import ./pear { full_height }
 import ./setting { Setting }
-import ./shapes { ellipse, hash, segment }
 import ./view { View }
 
 // It has its full height this long after its first flash.

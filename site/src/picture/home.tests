@@ -4,9 +4,9 @@ import ../history/river { River, half_width, step_years }
 import ../history/land { Land }
 import ../history/valley { Valley }
 import ../looks { still_in }
+import ../shapes { segment }
 import ../sights { brightness, is_golden, is_water, pear_trunk, wing_roof }
 import ../visit { Visit }
-import ./shapes { segment }
 import ./architecture
 
 // Points all over the floor of a room or the porch, which is taken to be one storey deep.

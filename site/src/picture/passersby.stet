@@ -9,10 +9,10 @@ import ../history/calendar { era_years }
 import ../history/lanes { Lane }
 import ../history/river { Reach, step_years }
 import ../history/woods { Tree }
-import ./architecture { oak }
+import ../shapes { ellipse, hash, segment }
+import ./architecture { dark_wood }
 import ./brush { Brush }
 import ./porch { lamplight }
-import ./shapes { ellipse, hash, segment }
 import ./view { View }
 import ./years { Ring, YearMap }
 
@@ -79,7 +79,7 @@ pub fn draw_boats(
 
 fn boat(at: Vec2, view: View) -> Rgba {
   var brush = Brush { pixel: view.pixel }
-  brush.outline(max(ellipse(at - vec2(0, 1), vec2(7, 3.5)), at.y - 1), oak * 2)
+  brush.outline(max(ellipse(at - vec2(0, 1), vec2(7, 3.5)), at.y - 1), dark_wood * 2)
   brush.outline(max(max(-3 - at.x, 2.5 - at.y), at.x * 0.85 + at.y * 0.55 - 6), sailcloth)
   brush.color
 }

@@ -5,10 +5,10 @@ import shading {
 }
 import ../history/homestead { stump_years }
 import ../history/life { Life }
+import ../shapes { box, ellipse, hash, segment }
 import ./brush { Brush, above, standing_quad }
 import ./ground { snow }
 import ./setting { Setting }
-import ./shapes { box, ellipse, hash, segment }
 
 pub const full_height: F32 = 128
 const clumps = 13

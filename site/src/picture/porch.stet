@@ -2,11 +2,11 @@
 import shading {
   Quad, Rgb, Rgba, Vec2, abs, direction, exp, fract, noise, sin, smoothstep, srgb, vec2,
 }
-import ./architecture { oak }
+import ../shapes { box, ellipse, segment }
+import ./architecture { dark_wood }
 import ./brush { Brush, above, ink, standing_quad }
 import ./ground { snow }
 import ./setting { Setting }
-import ./shapes { box, ellipse, segment }
 
 pub const lamp = vec2(14, 33)
 pub const lamplight = srgb(0xffb552)
@@ -23,7 +23,7 @@ pub fn color_at(setting: Setting, point: Vec2) -> Rgba {
   var brush = Brush { pixel: setting.pixel }
   brush.fill(
     box(at - vec2(0, 24), vec2(29, 20)),
-    oak * 1.3 + lamplight * warmth * 1.1,
+    dark_wood * 1.3 + lamplight * warmth * 1.1,
     opacity: 0.92,
   )
   paint_sitter(edit brush, at - vec2(-11, 6), setting.time)

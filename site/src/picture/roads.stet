@@ -5,8 +5,8 @@ import graphics as g
 import shading { Quad, Rgb, Rgba, Vec2, mix, rgba, sin, smoothstep, srgb, vec2 }
 import ../history/calendar { era_years }
 import ../history/lanes { Lane, footpath_width, street_width }
+import ../shapes { segment, stroke_if }
 import ./brush { ink }
-import ./shapes { segment, stroke_if }
 import ./view { View }
 import ./water { to_shore }
 import ./years { Period, YearMap }

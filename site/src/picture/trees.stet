@@ -1,10 +1,10 @@
 // Trees, drawn from the side as on an old estate map. Each is drawn one unit high, and then scaled.
 import shading { Quad, Rgb, Rgba, Vec2, abs, fract, sin, smoothstep, sqrt, saturate, srgb, vec2 }
 import ../history/woods { Tree }
+import ../shapes { ellipse }
 import ./brush { Brush, above, standing_quad }
 import ./ground { snow }
 import ./setting { Setting }
-import ./shapes { ellipse }
 
 const bark = srgb(0x3a2c30)
 const shade = srgb(0x143648)

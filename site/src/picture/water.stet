@@ -4,7 +4,7 @@ import gpu
 import graphics as g
 import shading { Quad, Rgb, Rgba, Vec2, floor, fract, noise, rgba, smoothstep, srgb, vec2 }
 import ../history/river { OldBed, Reach, half_width, scar_years, step_years }
-import ./shapes { hash, segment, stroke_if }
+import ../shapes { hash, segment, stroke_if }
 import ./view { View }
 import ./years { Period, YearMap }
 

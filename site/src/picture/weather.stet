@@ -1,7 +1,7 @@
 // The evening, the shadows of the clouds, and the rain, which falls as snow in a cold age. Points
 // here are on the sheet.
 import shading { Rgb, Vec2, abs, floor, fract, noise, rgb, sin, smoothstep, vec2 }
-import ./shapes { hash }
+import ../shapes { hash }
 import ./view { View }
 
 const under_cloud = rgb(0.36, 0.43, 0.62)

@@ -1,4 +1,4 @@
-// Distances to simple shapes, which are negative inside them.
+// Simple shapes, for both the history and the picture. A distance is negative inside its shape.
 import shading { Quad, Vec2, fract, saturate, vec2 }
 
 pub fn segment(at: Vec2, from: Vec2, to: Vec2) -> F32 {
