@@ -51,8 +51,8 @@ fn sketches_of(valley: Valley, year: F32) -> List<Sketch> {
     sketch(figure.quad(setting), 5, at => figure.color_at(setting, at))
   })
 
-  oaks = great_oak.in_order(valley.oaks, view)
-    .filter_map(oak => { sketch(oak.quad(still), 10, at => oak.color_at(still, at)) })
+  oaks = great_oak.coats_of(valley.oaks, view)
+    .filter_map(coat => sketch(coat.oak.quad(still), 10, at => coat.color_at(still, at)))
 
   pieces = pieces_of(valley.homestead).filter_map(piece => {
     sketch(piece.quad(still), 40, at => piece.color_at(still, at))

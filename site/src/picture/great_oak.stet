@@ -5,7 +5,7 @@ import shading {
 }
 import ../history/life { Life }
 import ../history/oaks { Oaks, leaves, sapling_years }
-import ../shapes { ellipse, hash, segment }
+import ../shapes { ellipse, hash, segment, spiral }
 import ./brush { Brush, above, standing_quad }
 import ./ground { snow }
 import ./pear { full_height }
@@ -17,22 +17,39 @@ const growing_years: F32 = 200
 
 const clumps = 11
 const stones = 10
-const golden_angle: F32 = 2.4
 
 const bark = srgb(0x6b4a32)
 const dark_leaves = srgb(0x3c7a2c)
 const chalk = srgb(0xf6f1d8)
 
-// A tracing is just an oak's stones, and the outer half of its rim.
-pub data GreatOak { at: Vec2, life: Life, is_tracing: Bool = false }
+pub data GreatOak { at: Vec2, life: Life }
 
-// A younger oak is painted over an older, and those of one age from the top of the sheet down. Then
-// each is traced over them all, so that none is lost in a crowd. No later era can change the order.
-pub fn in_order(oaks: Oaks, view: View) -> List<GreatOak> {
-  whole = oaks.all
+// A younger oak is painted over an older, and those of one age from the top of the sheet down. No
+// later era can change the order.
+fn in_order(oaks: Oaks, view: View) -> List<GreatOak> {
+  oaks.all
     .map(oak => GreatOak { at: oak.at(), life: oak.life })
     .sorted_by(oak => (oak.life.born, view.turn(oak.at).y, view.turn(oak.at).x))
-  whole + whole.map(oak => GreatOak { ..oak, is_tracing: true })
+}
+
+pub type Layer = whole | tracing
+
+// One layer of one oak's paint.
+pub data Coat { oak: GreatOak, layer: Layer }
+
+// Every oak is painted whole, and then each is traced over them all, so that none is lost in a
+// crowd.
+pub fn coats_of(oaks: Oaks, view: View) -> List<Coat> {
+  ordered = in_order(oaks, view)
+  Layer.all.flat_map(layer => ordered.map(oak => Coat { oak, layer }))
+}
+
+pub fn Coat.color_at(self, setting: Setting, point: Vec2) -> Rgba {
+  shape = @oak.shape_at(setting, point)
+  match @layer {
+    :whole => paint_whole(shape, setting.cold)
+    :tracing => paint_tracing(shape)
+  }
 }
 
 fn GreatOak.height(self, year: F32) -> F32 {
@@ -45,7 +62,20 @@ pub fn GreatOak.quad(self, setting: Setting) -> Quad {
   standing_quad(setting.foot, height * 0.7, height * 1.15)
 }
 
-pub fn GreatOak.color_at(self, setting: Setting, point: Vec2) -> Rgba {
+// An oak as it's seen from the point `at`, in units of its height. The last four are the distances
+// from there to its parts.
+data Shape {
+  at: Vec2,
+  pixel: F32,
+  quirk: F32,
+  leafy: F32,
+  ring: F32,
+  wood: F32,
+  crown: F32,
+  rim: F32,
+}
+
+fn GreatOak.shape_at(self, setting: Setting, point: Vec2) -> Shape {
   height = max(@height(setting.year), 0.01)
   upright = above(setting.foot, point) / height
   lean = sin(setting.time * 0.8 + @at.x) * 0.015 + setting.tremor * 0.08
@@ -65,23 +95,28 @@ pub fn GreatOak.color_at(self, setting: Setting, point: Vec2) -> Rgba {
 
   crown = nearest_clump - 0.14 - leafy * 0.03
   rim = crown - min(4 / height, 0.08)
+  Shape { at, pixel: setting.pixel / height, quirk, leafy, ring, wood, crown, rim }
+}
 
-  var brush = Brush { pixel: setting.pixel / height }
-  if @is_tracing {
-    // This stays within its own chalk, so an oak that's alone looks much the same.
-    brush.fill(max(rim, (-rim - crown) / 2), chalk)
-    brush.outline(max(ring, brush.pixel * 0.8 - wood), chalk)
-    return brush.color
-  }
-
-  brush.shadow(at, 0.4)
-  brush.outline(ring, chalk)
-  brush.outline(wood, bark * (1.2 - smoothstep(-0.04, 0.04, at.x) * 0.7))
-  brush.outline(rim, chalk)
+fn paint_whole(shape: Shape, cold: F32) -> Rgba {
+  var brush = Brush { pixel: shape.pixel }
+  brush.shadow(shape.at, 0.4)
+  brush.outline(shape.ring, chalk)
+  brush.outline(shape.wood, bark * (1.2 - smoothstep(-0.04, 0.04, shape.at.x) * 0.7))
+  brush.outline(shape.rim, chalk)
   for k in 0..clumps {
-    paint_clump(edit brush, from_clump(at, k, quirk), leafy, setting.cold)
+    paint_clump(edit brush, from_clump(shape.at, k, shape.quirk), shape.leafy, cold)
   }
 
+  brush.color
+}
+
+// A tracing is just an oak's stones, and the outer half of its rim. It stays within the oak's own
+// chalk, so one that's alone looks much the same.
+fn paint_tracing(shape: Shape) -> Rgba {
+  var brush = Brush { pixel: shape.pixel }
+  brush.fill(max(shape.rim, (-shape.rim - shape.crown) / 2), chalk)
+  brush.outline(max(shape.ring, brush.pixel * 0.8 - shape.wood), chalk)
   brush.color
 }
 
@@ -96,10 +131,8 @@ fn stone_ring(at: Vec2, radius: F32) -> F32 {
   nearest
 }
 
-// The clumps spiral in to the middle of the crown, and each `quirk` starts them somewhere else.
 fn from_clump(at: Vec2, k: Int, quirk: F32) -> Vec2 {
-  outward = direction(F32(k) * golden_angle + quirk * 6) * sqrt(1 - F32(k) / clumps)
-  at - vec2(0, 0.63) - outward * vec2(0.36, 0.22)
+  at - vec2(0, 0.63) - spiral(F32(k), clumps, quirk) * vec2(0.36, 0.22)
 }
 
 fn paint_clump(edit brush: Brush, at: Vec2, leafy: F32, cold: F32) {

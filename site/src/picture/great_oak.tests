@@ -26,10 +26,10 @@ test "an oak tops any wild tree in its first flash, and is the pear tree's size 
   set_time_limit(120s)
   var valley = Valley(1)
   valley.grow(stakes: [oak_at(600, 150)])
-  oak = in_order(valley.oaks, View(960, 600))[0]
+  coat = coats_of(valley.oaks, View(960, 600))[0]
   tops = List.filled_by(7, era => {
     setting = still_in(end_of(era))
-    top_of(oak.quad(setting), at => oak.color_at(setting, at))
+    top_of(coat.oak.quad(setting), at => coat.color_at(setting, at))
   })
 
   expect tops[0] == 0 and valley.woods.trees().all(tree => tree.height + 10 < F32(tops[1]))
@@ -42,15 +42,15 @@ test "an oak tops any wild tree in its first flash, and is the pear tree's size 
 // These points of the sheet, with the oaks laid on them as the scene does it.
 fn painted(planted: Oaks, view: View, year: F32, points: [Vec2]) -> List<Rgba> {
   var colors = List.filled(points.size, shading.transparent)
-  for oak in in_order(planted, view) {
-    setting = still_in(year, foot: view.turn(oak.at))
-    quad = oak.quad(setting)
+  for coat in coats_of(planted, view) {
+    setting = still_in(year, foot: view.turn(coat.oak.at))
+    quad = coat.oak.quad(setting)
     for k, at in points {
       if abs(at.x - quad.center.x) >= quad.across.x or abs(at.y - quad.center.y) >= quad.down.y {
         continue
       }
 
-      paint = oak.color_at(setting, at)
+      paint = coat.color_at(setting, at)
       colors[k] = paint + colors[k] * (1 - paint.a)
     }
   }

@@ -1,18 +1,15 @@
 // The pear tree by the porch. It blossoms while it's young, fruits when it's old, and leaves a
 // stump.
-import shading {
-  Quad, Rgba, Vec2, abs, direction, floor, noise, saturate, sin, smoothstep, sqrt, srgb, vec2,
-}
+import shading { Quad, Rgba, Vec2, abs, floor, noise, saturate, sin, smoothstep, sqrt, srgb, vec2 }
 import ../history/homestead { stump_years }
 import ../history/life { Life }
-import ../shapes { box, ellipse, hash, segment }
+import ../shapes { box, ellipse, hash, segment, spiral }
 import ./brush { Brush, above, standing_quad }
 import ./ground { snow }
 import ./setting { Setting }
 
 pub const full_height: F32 = 128
 const clumps = 13
-const golden_angle: F32 = 2.4
 
 const bark = srgb(0x54392f)
 const heartwood = srgb(0xd9b27c)
@@ -64,7 +61,7 @@ fn paint_tree(edit brush: Brush, upright: Vec2, age: F32, quirk: F32, setting: S
   )
 
   for k in 0..clumps {
-    outward = direction(F32(k) * golden_angle + quirk * 6) * sqrt(1 - F32(k) / clumps)
+    outward = spiral(F32(k), clumps, quirk)
     paint_clump(
       edit brush,
       at - vec2(0, 0.65) - outward * vec2(0.27, 0.23),

@@ -12,7 +12,7 @@ import ../history/woods { Tree }
 import ./buildings { glow_at, glow_quad }
 import ./farmland
 import ./figures { Figure, figures_of }
-import ./great_oak { GreatOak }
+import ./great_oak { Coat, coats_of }
 import ./ground
 import ./home { Piece, pieces_of }
 import ./passersby
@@ -34,7 +34,7 @@ pub type Scene {
   fields: gpu.Buffer<Field>,
   buildings: gpu.Buffer<Building>,
   figures: gpu.Buffer<Figure>,
-  oaks: gpu.Buffer<GreatOak>,
+  oaks: gpu.Buffer<Coat>,
   home: gpu.Buffer<Piece>,
   roosts: gpu.Buffer<Tree>,
 }
@@ -51,7 +51,7 @@ pub fn Scene.new(valley: Valley, relief: g.Texture, view: View) -> Scene {
     fields: gpu.Buffer.of(farmland.in_order(valley.fields)),
     buildings: gpu.Buffer.of(valley.houses.buildings()),
     figures: gpu.Buffer.of(figures_of(valley, view)),
-    oaks: gpu.Buffer.of(great_oak.in_order(valley.oaks, view)),
+    oaks: gpu.Buffer.of(coats_of(valley.oaks, view)),
     home: gpu.Buffer.of(pieces_of(valley.homestead)),
     roosts: gpu.Buffer.of(valley.woods.trees().filter(passersby.has_bird)),
   }
@@ -127,8 +127,8 @@ fn Scene.paint_oaks(self, edit pass: g.RenderPass, years: YearMap, time: F32) {
   pass.draw_quads(
     @oaks,
     :premultiplied,
-    oak => oak.quad(@setting_at(oak.at, years, time)),
-    (pixel, oak) => oak.color_at(@setting_at(oak.at, years, time), pixel.position_2d()),
+    coat => coat.oak.quad(@setting_at(coat.oak.at, years, time)),
+    (pixel, coat) => coat.color_at(@setting_at(coat.oak.at, years, time), pixel.position_2d()),
   )
 }
 
