@@ -30,6 +30,7 @@ pub fn Lanes.wear(edit self, edit uses: LandUse, lattice: Lattice, towns: [Town]
     if past <= start_of(era) { @agrees(old self, past) }
   }
 
+  start = start_of(era)
   wanted = @wanted_widths(uses, lattice, towns, era)
   for k, link in lattice.links {
     old_width = @widths[k]
@@ -37,7 +38,7 @@ pub fn Lanes.wear(edit self, edit uses: LandUse, lattice: Lattice, towns: [Town]
     @widths[k] = new_width
     (from, to) = (lattice.corners[link.from], lattice.corners[link.to])
     if old_width + new_width > 0 {
-      @all.push(Lane { from, to, year: start_of(era), old_width, new_width })
+      @all.push(Lane { from, to, year: start, old_width, new_width })
     }
 
     if new_width == 0 { continue }
@@ -63,11 +64,12 @@ fn Lanes.wanted_widths(
   towns: [Town],
   era: Int,
 ) -> List<F32> {
+  end = end_of(era)
   var wanted = List<F32>(), costs = List<F32>()
   for k, link in lattice.links {
     (from, to) = (lattice.corners[link.from], lattice.corners[link.to])
     blocked = obstacles_between(uses, from, to)
-    is_in_town = remoteness(towns, from.mix(to, 0.5), end_of(era)) < 1 - random(k) * 0.25
+    is_in_town = remoteness(towns, from.mix(to, 0.5), end) < 1 - random(k) * 0.25
     wanted.push(if is_in_town and blocked == 0 and not link.is_diagonal { street_width } else { 0 })
 
     // People keep to a way that's already worn.

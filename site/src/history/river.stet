@@ -52,16 +52,17 @@ pub fn River.flow(edit self, land: Land, era: Int) {
     if past <= start_of(era) { @agrees(old self, past) }
   }
 
+  start = start_of(era)
   for k in 1..@course.size {
-    @old_beds.push(OldBed { from: @course[k - 1], to: @course[k], year: start_of(era) })
+    @old_beds.push(OldBed { from: @course[k - 1], to: @course[k], year: start })
   }
 
   for elapsed in 0..era_years by step_years {
     invariant every past: F32 {
-      if past <= start_of(era) { @agrees(old self, past) }
+      if past <= start { @agrees(old self, past) }
     }
 
-    year = start_of(era) + F32(elapsed)
+    year = start + F32(elapsed)
     @cut_off_loops(year)
     @course = evenly_spaced(@course)
     @wander(land, year)

@@ -20,8 +20,9 @@ pub const porch = Place { x: 1188, y: 735 }
 // Where a touch lands. In some windows that can be beyond the valley's edge.
 pub data Spot { x: Int, y: Int }
 
-// The straight distance, rounded down.
-pub fn Spot.paces_to(self, place: Place) -> Int {
+// The straight distance, rounded down. It's inline so that the storm, which asks it of two places
+// for every ring, doesn't pay for guards that only a far-off spot needs.
+pub inline fn Spot.paces_to(self, place: Place) -> Int {
   spec squared = (@x - place.x) * (@x - place.x) + (@y - place.y) * (@y - place.y)
   claim result >= 0 and result * result <= squared < (result + 1) * (result + 1)
 
