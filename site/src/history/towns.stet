@@ -76,7 +76,7 @@ pub fn settle(edit towns: List<Town>, edit rng: Rng, lattice: Lattice, era: Int)
 
   // It keeps its distance from each town of yours that's in its first flash.
   claim every town in towns[(old towns).size..] {
-    not town.is_yours and not crowds_yours(town.at, old towns, era)
+    not town.is_yours and not crowds_yours(town.at, old towns, end_of(era))
   }
 
   is_needed = not towns.any(town => town.progress(start_of(era)) < 0.3)
@@ -84,18 +84,18 @@ pub fn settle(edit towns: List<Town>, edit rng: Rng, lattice: Lattice, era: Int)
   if not (is_needed or rng.chance(F64(room) * 0.2)) { return }
 
   sites = List.filled_by(7, _ => vec2(between(edit rng, 150, 1450), between(edit rng, 130, 870)))
-  clear = sites.filter(site => not crowds_yours(middle_for(site, lattice), towns, era))
+  clear = sites.filter(site => not crowds_yours(middle_for(site, lattice), towns, end_of(era)))
   best = clear.max_by(site => appeal(site, towns, start_of(era))) else return
   found(edit towns, edit rng, middle_for(best, lattice), era, is_yours: false)
 }
 
 fn middle_for(site: Vec2, lattice: Lattice) -> Vec2 { lattice.corners[lattice.corner_near(site)] }
 
-// Whether settlers who built here would be too near a town of yours.
-fn crowds_yours(middle: Vec2, towns: [Town], era: Int) -> Bool {
+// Whether settlers who built here would be too near a town of yours that's lived in this year.
+fn crowds_yours(middle: Vec2, towns: [Town], year: F32) -> Bool {
   towns.any(town => {
     town.is_yours
-      and town.is_lived_in_at(era)
+      and town.is_lived_in(year)
       and paces_between(place_of(middle), place_of(town.at)) < between_towns + rounding_slack
   })
 }
