@@ -12,7 +12,7 @@ const old_stone = srgb(0xc4c8bc)
 const moss = srgb(0x4f7a5c)
 
 // How much of its height a building has, from 0 to 1.
-pub fn risen(building: Building, year: F32) -> F32 {
+fn risen(building: Building, year: F32) -> F32 {
   building.life.grown(year, building_years) * (1 - building.life.fallen(year))
 }
 
